@@ -1,0 +1,94 @@
+// The part of a deal that everyone can see: the schedule, and the cards that have been played.
+import ./cards { Card, HandSize }
+import ./glass { Color, Light, Pane, tint }
+import ./schedule { Nap, Schedule }
+import ./seats { Seat, seat_after, seat_count }
+import ./trick { Play, winning_position }
+
+pub data Trick { plays: List<Play>, winner: Seat }
+
+pub type Board {
+  pub readonly rounds: HandSize,
+  pub readonly schedule: Schedule,
+  pub readonly leader: Seat,
+  pub readonly plays: List<Play> = [],
+  pub readonly tricks: List<Trick> = [],
+}
+  claim @tricks.size < @rounds or (@tricks.size == @rounds and @plays.is_empty())
+  // Each seat plays one card, clockwise from the leader.
+  claim @plays.size <= seat_count
+  claim every at in 0..@plays.size { @plays[at].seat == seat_after(@leader, at) }
+  // Every card on the table shows its ink in its owner's light, whatever the cat does.
+  claim every play in @plays {
+    play.color == tint(@schedule.light_on(play.seat, @tricks.size), play.card.ink)
+  }
+
+pub fn Board.new(rounds: HandSize, leader: Seat, ruby_starts_over: Seat) -> Board {
+  Board { rounds, leader, schedule: Schedule { ruby_starts_over } }
+}
+
+pub fn Board.round(self) -> Size { @tricks.size }
+
+pub fn Board.is_over(self) -> Bool { @round() == @rounds }
+
+pub fn Board.is_full(self) -> Bool { @plays.size == seat_count }
+
+pub fn Board.light_on(self, seat: Seat) -> Light { @schedule.light_on(seat, @round()) }
+
+pub fn Board.led(self) -> Color? { @plays.first()?.color }
+
+pub fn Board.has_played(self, seat: Seat) -> Bool {
+  (seat + seat_count - @leader) % seat_count < @plays.size
+}
+
+pub fn Board.wins(self, seat: Seat) -> Size { @tricks.count(trick => trick.winner == seat) }
+
+pub fn Board.turn(self) -> Seat? {
+  if @is_over() or @is_full() { none } else { seat_after(@leader, @plays.size) }
+}
+
+// Puts down a card for the seat whose turn it is. The board can't see that seat's hand, so it's
+// Deal.play that decides whether the card is allowed.
+pub fn Board.lay(edit self, card: Card) {
+  require not @is_over() and not @is_full()
+
+  seat = seat_after(@leader, @plays.size)
+  @plays.push(Play { seat, card, color: tint(@light_on(seat), card.ink) })
+}
+
+// Gives the four cards to the winner, who leads the next round.
+pub fn Board.gather(edit self) {
+  require @is_full()
+  claim @leader == (old @plays)[winning_position(old @plays)].seat
+  claim every seat: Seat {
+    @wins(seat) == (old self).wins(seat) + (if seat == @leader { 1 } else { 0 })
+  }
+
+  claim @round() == old @round() + 1 and @schedule == old @schedule
+
+  @leader = @plays[winning_position(@plays)].seat
+  @tricks.push(Trick { plays: replace(edit @plays, []), winner: @leader })
+}
+
+// Returns the nap that a bribe would buy now, or none if there's none to be had. The cat waits a
+// round if a card has been played under that pane, since its shade would recolor the card.
+pub fn Board.nap_on(self, pane: Pane) -> Nap? {
+  delay = if @has_played(@schedule.seat_under(pane, @round())) { 1 } else { 0 }
+  from_round = @round() + delay
+  if @schedule.nap is none and from_round < @rounds { Nap { pane, from_round } } else { none }
+}
+
+// Returns false if the cat won't go.
+pub fn Board.send_cat(edit self, pane: Pane) -> Bool {
+  claim if old @schedule.nap is not none { not result }
+  claim if not result { identical(self, old self) }
+
+  // A bribe always buys some shade, on the pane that was asked for and no other.
+  claim if result {
+    every other: Pane { @schedule.is_blocked(other, @rounds - 1) == (other == pane) }
+  }
+
+  nap = @nap_on(pane) else return false
+  @schedule.nap = nap
+  true
+}
