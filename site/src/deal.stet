@@ -1,0 +1,103 @@
+// One deal: the board, the four hidden hands and the predictions. Each move returns false, and
+// changes nothing, if the rules don't allow it.
+import ./board { Board }
+import ./cards { Card }
+import ./glass { Pane }
+import ./seats { Seat, seat_count, you }
+import ./trick { holds, playable }
+
+pub type Deal {
+  pub readonly board: Board,
+  pub readonly hands: List<List<Card>>,
+  // This is empty until all four are revealed together.
+  pub readonly predictions: List<Size> = [],
+}
+  claim @hands.size == seat_count
+  // Everyone has one card for each round that they've still to play.
+  claim every seat: Seat { @hands[seat].size == plays_left(@board, seat) }
+  // No card is played before the predictions are made.
+  claim @predictions.size == seat_count
+    or (@predictions.is_empty() and @board.round() == 0 and @board.plays.is_empty())
+  // Nobody who has played another color is holding the led one.
+  claim every play in @board.plays {
+    play.color == @board.plays[0].color
+      or not holds(@hands[play.seat], @board.light_on(play.seat), @board.plays[0].color)
+  }
+
+spec fn plays_left(board: Board, seat: Seat) -> Int {
+  board.rounds - board.round() - (if board.has_played(seat) { 1 } else { 0 })
+}
+
+pub type Stage = predicting | playing(Seat) | gathering | scored
+
+pub fn Deal.new(take board: Board, take hands: List<List<Card>>) -> Deal {
+  require board.round() == 0 and board.plays.is_empty()
+  require hands.size == seat_count and hands.all(hand => hand.size == board.rounds)
+
+  Deal { board, hands }
+}
+
+pub fn Deal.stage(self) -> Stage {
+  if @predictions.is_empty() { return :predicting }
+  if @board.turn() is some(seat) { return :playing(seat) }
+  if @board.is_full() { :gathering } else { :scored }
+}
+
+// Returns the cards that this seat may play now.
+pub fn Deal.choices(self, seat: Seat) -> List<Card> {
+  // The game can't get stuck on anyone's turn.
+  claim result.is_empty() == (@stage() != :playing(seat))
+
+  if @stage() != :playing(seat) { return [] }
+  playable(@hands[seat], @board.light_on(seat), @board.led())
+}
+
+pub fn Deal.predict(edit self, predictions: [Size]) -> Bool {
+  claim result
+    == (old @stage() == :predicting
+      and predictions.size == seat_count
+      and every wins in predictions { wins <= @board.rounds })
+  claim if result { @predictions == predictions } else { identical(self, old self) }
+
+  if @stage() != :predicting or predictions.size != seat_count { return false }
+  if predictions.any(wins => wins > @board.rounds) { return false }
+  @predictions = predictions
+  true
+}
+
+pub fn Deal.play(edit self, seat: Seat, card: Card) -> Bool {
+  claim result == old @choices(seat).has(card)
+  claim if not result { identical(self, old self) }
+  claim if result {
+    @board.plays.last() is some(play) and play.seat == seat and play.card == card
+  }
+
+  claim if result { is_permutation(@hands[seat] + [card], old @hands[seat]) }
+  claim every other: Seat { other == seat or @hands[other] == (old @hands)[other] }
+
+  if not @choices(seat).has(card) { return false }
+  position = @hands[seat].find(card) else panic("every choice comes from the hand")
+  _ = @hands[seat].remove(position)
+  @board.lay(card)
+  true
+}
+
+// The cat listens to the player while they predict, and on their turn.
+pub fn Deal.can_bribe(self) -> Bool {
+  @board.schedule.nap is none and (@stage() == :predicting or @stage() == :playing(you))
+}
+
+pub fn Deal.bribe(edit self, pane: Pane) -> Bool {
+  claim if not result { identical(self, old self) }
+
+  @can_bribe() and @board.send_cat(pane)
+}
+
+pub fn Deal.gather(edit self) -> Bool {
+  claim result == (old @stage() == :gathering)
+  claim if not result { identical(self, old self) }
+
+  if not @board.is_full() { return false }
+  @board.gather()
+  true
+}
