@@ -1,0 +1,27 @@
+// What a deal is worth to one player.
+import ./cards { highest_rank }
+
+pub const exact_bonus = 10
+pub const points_per_win = 2
+pub const penalty_per_miss = 2
+pub const bribe_cost = 3
+
+pub type Wins = Int where 0 <= it <= highest_rank
+
+pub data Outcome { predicted: Wins, won: Wins, bribed: Bool }
+
+pub fn Outcome.is_exact(self) -> Bool { @won == @predicted }
+
+pub fn Outcome.points(self) -> Int {
+  // A true prediction always gains points, even after a bribe, and a false one always loses some.
+  claim if @won == @predicted { result > 0 } else { result < 0 }
+
+  cost = if @bribed { bribe_cost } else { 0 }
+  if @is_exact() { return exact_bonus + points_per_win * @won - cost }
+  -penalty_per_miss * (@won - @predicted).abs() - cost
+}
+
+expect Outcome { predicted: 0, won: 0, bribed: false }.points() == 10
+expect Outcome { predicted: 3, won: 3, bribed: true }.points() == 13
+expect Outcome { predicted: 1, won: 4, bribed: false }.points() == -6
+expect Outcome { predicted: 2, won: 1, bribed: true }.points() == -5
