@@ -41,6 +41,10 @@ pub fn Board.has_played(self, seat: Seat) -> Bool {
   (seat + seat_count - @leader) % seat_count < @plays.size
 }
 
+pub fn Board.cards_left(self, seat: Seat) -> Int {
+  @rounds - @round() - (if @has_played(seat) { 1 } else { 0 })
+}
+
 pub fn Board.wins(self, seat: Seat) -> Size { @tricks.count(trick => trick.winner == seat) }
 
 pub fn Board.turn(self) -> Seat? {

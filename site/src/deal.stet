@@ -14,7 +14,7 @@ pub type Deal {
 }
   claim @hands.size == seat_count
   // Everyone has one card for each round that they've still to play.
-  claim every seat: Seat { @hands[seat].size == plays_left(@board, seat) }
+  claim every seat: Seat { @hands[seat].size == @board.cards_left(seat) }
   // No card is played before the predictions are made.
   claim @predictions.size == seat_count
     or (@predictions.is_empty() and @board.round() == 0 and @board.plays.is_empty())
@@ -23,10 +23,6 @@ pub type Deal {
     play.color == @board.plays[0].color
       or not holds(@hands[play.seat], @board.light_on(play.seat), @board.plays[0].color)
   }
-
-spec fn plays_left(board: Board, seat: Seat) -> Int {
-  board.rounds - board.round() - (if board.has_played(seat) { 1 } else { 0 })
-}
 
 pub type Stage = predicting | playing(Seat) | gathering | scored
 
