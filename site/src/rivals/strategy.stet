@@ -1,13 +1,13 @@
 // How a rival decides. It guesses at the other hands, plays each guess to the end under the
 // published schedule, and takes the choice that scores best overall.
 import random
-import ./board { Board }
-import ./cards { Card }
-import ./glass { tint }
+import ../rules/board { Board }
+import ../rules/cards { Card }
+import ../rules/glass { tint }
 import ./knowledge { Knowledge }
-import ./scoring { Outcome }
-import ./seats { Seat, seat_count }
-import ./trick { Play, best_play, playable }
+import ../rules/scoring { Outcome }
+import ../rules/seats { Seat, seat_count }
+import ../rules/trick { Play, best_play, playable }
 
 // A sharper rival makes more guesses for each decision.
 pub table Skill | label: Str  | guesses: Size {
@@ -24,7 +24,7 @@ pub fn choose_prediction(known: Knowledge, skill: Skill, edit rng: random.Rng) -
     var targets = hands.map(hand => rough_prediction(hand))
     for wins in 0..points.size {
       targets[known.seat] = wins
-      points[wins] += points_at_end(known.board, hands, targets, known.seat)
+      points[wins] += points_at_end(copy known.board, copy hands, targets, known.seat)
     }
   }
 

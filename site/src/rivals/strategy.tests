@@ -1,6 +1,6 @@
-import ./afternoon { Afternoon, Move }
-import ./deal { Deal }
-import ./notation { card, hand }
+import ../rules/afternoon { Afternoon, Move }
+import ../rules/deal { Deal }
+import ../rules/notation { card, hand }
 
 test "a rival's prediction goes by the schedule, with the cat in it" {
   hands = ["red", "blue", "gold", "green"].map(ink => hand("{ink}1 {ink}2 {ink}3 {ink}4"))

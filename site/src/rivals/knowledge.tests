@@ -1,5 +1,5 @@
-import ./afternoon { Afternoon }
-import ./notation { card, hand }
+import ../rules/afternoon { Afternoon }
+import ../rules/notation { card, hand }
 
 test "a player who didn't follow red under ruby is guessed to have no red or gold ink" {
   hands = ["green1 blue1", "red1 blue2", "gold1 green2", "gold2 red2"].map(names => hand(names))

@@ -1,11 +1,11 @@
 // What one player knows, and the hands that they can guess the others to hold.
 import random
-import ./board { Board }
-import ./cards { Card, deck }
-import ./deal { Deal }
-import ./glass { Color, tint }
-import ./seats { Seat, all_seats, seat_count }
-import ./trick { Play }
+import ../rules/board { Board }
+import ../rules/cards { Card, deck }
+import ../rules/deal { Deal }
+import ../rules/glass { Color, tint }
+import ../rules/seats { Seat, all_seats, seat_count }
+import ../rules/trick { Play }
 
 pub data Knowledge { seat: Seat, hand: List<Card>, board: Board, predictions: List<Size> }
 
