@@ -1,5 +1,6 @@
 // How a rival decides. It guesses at the other hands, plays each guess to the end under the
 // published schedule, and takes the choice that scores best overall.
+import json { Json }
 import random
 import ../rules/board { Board }
 import ../rules/cards { Card }
@@ -15,6 +16,8 @@ pub table Skill | label: Str  | guesses: Size {
   attentive     | "Attentive" | 8
   sharp         | "Sharp"     | 80
 }
+
+pub Skill is Json
 
 pub fn choose_prediction(known: Knowledge, skill: Skill, edit rng: random.Rng) -> Size {
   claim result <= known.board.rounds

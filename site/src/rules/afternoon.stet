@@ -1,4 +1,5 @@
 // A whole game: four deals, one for each hour, with a card more each time.
+import json { Json }
 import random
 import ./board { Board }
 import ./cards { Card, deal_hands }
@@ -16,6 +17,8 @@ pub type Move =
   | bribe(Pane)
   | gather
   | next_deal
+
+pub Move is Json
 
 type DealNumber = Int where 0 <= it < deal_count
 

@@ -1,4 +1,5 @@
 // The cards, and how they're dealt.
+import json { Json }
 import random
 import ./glass { Color }
 import ./seats { seat_count }
@@ -10,7 +11,7 @@ pub type Rank = Int where 1 <= it <= highest_rank
 // Every card is dealt, so the size of a hand is also the highest rank in the deck.
 pub type HandSize = Rank
 
-pub data Card { ink: Color, rank: Rank }
+pub data Card is Json { ink: Color, rank: Rank }
 
 // Tells the cards apart, and orders them by ink and then by rank.
 pub fn Card.id(self) -> Int { Int(@ink) * highest_rank + @rank }

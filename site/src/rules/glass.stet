@@ -1,4 +1,5 @@
 // The inks, the panes, and the one table that says what each pane does to each ink.
+import json { Json }
 
 // A color is both an ink that a card is printed in and a suit that it can show.
 pub table Color | label: Str {
@@ -14,6 +15,8 @@ pub table Pane | label: Str | color: Color {
   emerald      | "Emerald"  | :green
   sapphire     | "Sapphire" | :blue
 }
+
+pub Pane is Json
 
 // What falls on a seat. It's in shade while the cat lies on the pane above it.
 pub type Light = through(Pane) | shade

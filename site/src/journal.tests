@@ -1,0 +1,39 @@
+// The player predicts one win, and leads their first card.
+fn begun(seed: u32) -> Journal {
+  var journal = Journal { seed }
+  expect journal.record(journal.predictions_with(1))
+  expect journal.automatic_move() is none
+  expect journal.record(:play(you, journal.replay().deal.hands[you][0]))
+  journal
+}
+
+test "the rivals play by themselves until it's the player's turn again" (seed: u32) {
+  var journal = begun(seed)
+  while journal.automatic_move() is some(move) { expect journal.record(move) }
+  deal = journal.replay().deal
+  expect deal.stage() == :playing(you) and deal.board.round() == 1 and deal.predictions[you] == 1
+}
+
+test "the rivals' predictions don't depend on the player's" (seed: u32) {
+  :predict(low) = Journal { seed }.predictions_with(0) else panic("it's always a prediction")
+  :predict(high) = Journal { seed }.predictions_with(5) else panic("it's always a prediction")
+  expect low[1..] == high[1..]
+}
+
+test "a saved game goes on just as it would have" (seed: u32) {
+  journal = begun(seed)
+  expect json.decode<Journal>(json.encode(journal)).automatic_move() == journal.automatic_move()
+}
+
+test "a move that's refused isn't recorded" {
+  var journal = begun(1)
+  expect not journal.record(:next_deal)
+  expect journal == begun(1)
+}
+
+test "a journal of any moves at all gives a game that can go on" (seed: u32, moves: List<Move>) {
+  var journal = begun(seed)
+  journal.moves.extend(moves)
+  while journal.automatic_move() is some(move) { expect journal.record(move) }
+  expect not journal.replay().deal.choices(you).is_empty()
+}
