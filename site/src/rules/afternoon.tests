@@ -57,7 +57,7 @@ test "a random afternoon goes as a plain model says" (seed: u32) {
 
     for seat in 0..4 {
       off_by = (wins[seat] - predictions[seat]).abs()
-      totals[seat] += if off_by == 0 { 10 + 2 * wins[seat] } else { -2 * off_by }
+      totals[seat] += if off_by == 0 { 5 + 5 * wins[seat] } else { -2 * off_by }
     }
 
     if sky.blocked is not none { totals[0] -= 3 }

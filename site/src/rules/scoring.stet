@@ -1,8 +1,9 @@
 // What a deal is worth to one player.
 import ./cards { highest_rank }
 
-pub const exact_bonus = 10
-pub const points_per_win = 2
+// Losing a round is easier than winning one, so wins have to pay well or everyone predicts none.
+pub const exact_bonus = 5
+pub const points_per_win = 5
 pub const penalty_per_miss = 2
 pub const bribe_cost = 3
 
@@ -21,7 +22,7 @@ pub fn Outcome.points(self) -> Int {
   -penalty_per_miss * (@won - @predicted).abs() - cost
 }
 
-expect Outcome { predicted: 0, won: 0, bribed: false }.points() == 10
-expect Outcome { predicted: 3, won: 3, bribed: true }.points() == 13
+expect Outcome { predicted: 0, won: 0, bribed: false }.points() == 5
+expect Outcome { predicted: 3, won: 3, bribed: true }.points() == 17
 expect Outcome { predicted: 1, won: 4, bribed: false }.points() == -6
 expect Outcome { predicted: 2, won: 1, bribed: true }.points() == -5
