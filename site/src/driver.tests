@@ -1,0 +1,59 @@
+// Steps that the page tests share.
+import json
+import test_tabs { BrowserTab, becomes_true, css, open_blank_tab }
+import ./journal { Journal }
+
+pub fn open_game(journal: Journal) -> BrowserTab {
+  tab = open_blank_tab()
+  tab.store(:local, "afternoon", json.encode(journal))
+  tab.visit("/")
+  tab
+}
+
+// The player leads the first deal from red2, gold4, green2, green5 and blue2, and sits under
+// emerald, amber, ruby, sapphire and emerald. If they predict 2, the rivals predict 0, 2 and 2. If
+// they then play the first card that they may, these are the inks and ranks of each round.
+//
+//     You     Odile  Barnaby  Wren    Led by   Won by
+//     red2    red1   green4   gold5   You      Wren
+//     gold4   gold1  red4     gold3   Wren     Barnaby
+//     blue2   blue1  blue5    green3  Barnaby  Barnaby
+//     green2  blue3  green1   red5    Barnaby  Wren
+//     green5  blue4  red3     gold2   Wren     Wren
+pub fn open_sample() -> BrowserTab { open_game(Journal { seed: 3 }) }
+
+pub fn predict(tab: BrowserTab, wins: Int) {
+  tab.click(css(".numbers button", text: "{wins}"))
+  tab.click("Predict")
+}
+
+pub fn status(tab: BrowserTab) -> Text { tab.texts(css(".prompt")).join("") }
+
+// Returns the label of what `inner` selects in each of the siblings that `items` selects.
+pub fn labels(tab: BrowserTab, items: Str, inner: Str = "") -> List<Text> {
+  List.filled_by(
+    tab.count(css(items)),
+    at => tab.name_of(css("{items}:nth-of-type({at + 1}) {inner}")),
+  )
+}
+
+pub fn held(tab: BrowserTab) -> List<Text> { labels(tab, ".hand li", inner: "button") }
+
+pub fn playable(tab: BrowserTab) -> List<Text> { held(tab).filter(label => tab.is_enabled(label)) }
+
+// Waits for the player's turn, or for the end of the deal.
+pub fn wait_for_turn(tab: BrowserTab) {
+  expect becomes_true(
+    20s,
+    () => tab.count(css(".your-turn")) == 1 or status(tab) == "The deal is over.",
+  )
+}
+
+pub fn play_rounds(tab: BrowserTab, count: Int) {
+  for _ in 0..count {
+    wait_for_turn(tab)
+    tab.click(playable(tab)[0])
+  }
+
+  wait_for_turn(tab)
+}

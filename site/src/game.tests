@@ -1,0 +1,42 @@
+import test_tabs { open_blank_tab, open_tab, wait }
+import ./driver { held, open_sample, play_rounds, status, wait_for_turn }
+
+with test_tabs
+
+test "a reload in the middle of a round carries on" {
+  tab = open_sample()
+  driver.predict(tab, 2)
+  tab.click("Gold 2, red ink")
+  wait(1s)
+  tab.reload()
+  expect status(tab) == "Gold was led. Barnaby is thinking…"
+  wait_for_turn(tab)
+  expect held(tab).size == 4
+}
+
+test "two tabs that both move the rivals play one game" {
+  first = open_sample()
+  second = open_tab("/")
+  driver.predict(first, 2)
+  play_rounds(second, 1)
+  play_rounds(first, 1)
+  expect status(second) == "You must follow blue. Barnaby’s 5 is winning."
+  expect held(first) == held(second)
+}
+
+test "the game goes on when nothing can be saved" {
+  tab = open_sample()
+  tab.set_storage_full(true)
+  driver.predict(tab, 2)
+  play_rounds(tab, 2)
+  expect status(tab) == "You must follow blue. Barnaby’s 5 is winning."
+}
+
+test "a save that can't be read gives a new game" {
+  tab = open_blank_tab()
+  tab.store(:local, "afternoon", "not a game")
+  tab.visit("/")
+  driver.predict(tab, 0)
+  play_rounds(tab, 1)
+  expect held(tab).size == 4
+}

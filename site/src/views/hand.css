@@ -1,0 +1,44 @@
+.hand {
+  container-type: inline-size;
+  position: relative;
+  isolation: isolate;
+  padding: 0 0.5rem 0.5rem;
+}
+
+/* The player's own light spills over their cards. */
+.hand::before {
+  content: "";
+  position: absolute;
+  inset: 0;
+  z-index: -1;
+  background-color: var(--tint);
+  mask: radial-gradient(50% 95% at 50% 100%, #0007, #0000);
+  transition: background-color 1.1s;
+}
+
+.prompt { display: grid; place-items: center; min-height: 2.6rem; margin: 0 0 0.6rem; font-size: 1.15rem; line-height: 1.15; text-align: center }
+.your-turn .prompt { color: var(--brass); font-weight: 700 }
+
+ul {
+  --card-width: clamp(4.2rem, 11.5vh, 7.5rem);
+  display: flex;
+  justify-content: center;
+  gap: 1cqw;
+  min-height: calc(var(--card-width) * 1.4 + 1.6rem);
+  margin: 0;
+  padding: 0;
+  list-style: none;
+  outline: none;
+}
+
+li { flex: 0 1 var(--card-width); min-width: 0; animation: deal 0.5s ease-out }
+button { display: block; width: 100%; padding: 0; border-radius: 8% / 5.7%; opacity: 1; cursor: default; transition: translate 0.2s, filter 0.2s }
+button[aria-disabled="false"] { translate: 0 -0.3rem; cursor: pointer }
+button[aria-disabled="false"]:is(:hover, :focus-visible) { translate: 0 -0.7rem }
+.your-turn button[aria-disabled="true"] { filter: brightness(0.5) }
+
+.forecast { display: flex; justify-content: center; align-items: center; gap: 0.15rem; height: 1.3rem; margin: 0.3rem 0 0; border-radius: 1rem; background: #15101bcc; font-size: 0.9rem }
+.forecast:empty { visibility: hidden }
+.forecast span { margin-right: 0.1rem; color: var(--muted-foreground); font-size: 0.8rem; font-style: italic }
+
+@keyframes deal { from { translate: 0 -2rem; opacity: 0 } }

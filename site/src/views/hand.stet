@@ -1,0 +1,65 @@
+// The player's cards, each with the colors that it will show in the next few rounds.
+import widgets/toasts
+import ../game
+import ../rules/cards { Card }
+import ../rules/glass { Color, Pane, tint }
+import ../rules/seats { you }
+import ../words
+import ./card_face { CardFace }
+import ./emblem { Emblem, tint_of }
+
+live light = game.board.light_on(you)
+live choices = game.deal.choices(you)
+live is_your_turn = game.stage == :playing(you)
+
+// After three more rounds, the panes come around again.
+live rounds_ahead = (game.board.rounds - game.board.round() - 1).clamp(0, Pane.all.size - 1)
+
+pub fn try_to_play(card: Card) {
+  if @choices.has(card) { return game.play(card) }
+  if @is_your_turn and game.board.led() is some(led) {
+    toasts.show(
+      "That card is {tint(@light, card.ink).name} in this light, and you must follow {led.name}."
+    )
+  }
+}
+
+pub view Hand() {
+  <section
+    class="hand tint-{tint_of(@light)}"
+    class.your-turn={@is_your_turn}
+    aria-label="Your hand"
+  >
+    <p class="prompt" role="status">{words.status(game.deal)}</p>
+    <ul tabindex="-1" key={(game.journal.seed, game.afternoon.deal_number())}>
+      for card in game.deal.hands[you] key card.id() {
+        <li>
+          <HeldCard card={card}/>
+          <Forecast ink={card.ink}/>
+        </li>
+      }
+    </ul>
+  </section>
+}
+
+view HeldCard(card: Card) {
+  live color = tint(@light, card.ink)
+
+  <button
+    class="plain"
+    aria-label={words.card_label(card, @color)}
+    aria-disabled={not @choices.has(card)}
+    on.click={try_to_play(card)}
+  >
+    <CardFace card={card} color={@color}/>
+  </button>
+}
+
+view Forecast(ink: Color) {
+  <p class="forecast">
+    if @rounds_ahead > 0 { <span>"next"</span> }
+    for ahead in 1..=@rounds_ahead {
+      <Emblem color={tint(game.board.schedule.light_on(you, game.board.round() + ahead), ink)}/>
+    }
+  </p>
+}

@@ -1,0 +1,30 @@
+// Asks how many rounds the player will win.
+import ../game
+import ../rules/scoring { Outcome, Wins, penalty_per_miss }
+
+pub view Prediction() {
+  var chosen: Wins? = none
+
+  <section class="panel" aria-label="Your prediction">
+    <h2>"How many of the {game.board.rounds} rounds will you win?"</h2>
+    <div class="numbers">
+      for wins in 0..=game.board.rounds {
+        <button aria-pressed={@chosen == wins} on.click={@chosen = wins}>"{wins}"</button>
+      }
+    </div>
+    <p class="stakes">{stakes(@chosen)}</p>
+    <button
+      class="primary"
+      disabled={@chosen is none}
+      on.click={if @chosen is some(wins) { game.predict(wins) }}
+    >
+      "Predict"
+    </button>
+  </section>
+}
+
+fn stakes(chosen: Wins?) -> Text {
+  wins = chosen else return "Only an exact prediction gains points."
+  points = Outcome { predicted: wins, won: wins, bribed: false }.points()
+  "Gain {points} if you’re right, or lose {penalty_per_miss} for each win you’re off."
+}

@@ -1,0 +1,60 @@
+// What the page says about the game.
+import ./rules/board { Board }
+import ./rules/cards { Card }
+import ./rules/deal { Deal }
+import ./rules/glass { Color, Light }
+import ./rules/seats { Seat, you }
+import ./rules/trick { Play, best_play, holds }
+
+pub table name_of(seat: Seat) -> Str {
+  0 => "You"
+  1 => "Odile"
+  2 => "Barnaby"
+  3 => "Wren"
+}
+
+pub fn light_label(light: Light) -> Text {
+  match light {
+    :through(pane) => pane.label
+    :shade => "Shade"
+  }
+}
+
+pub fn card_label(card: Card, color: Color) -> Text {
+  "{color.label} {card.rank}, {card.ink.name} ink"
+}
+
+pub fn status(deal: Deal) -> Text {
+  match deal.stage() {
+    :predicting => opening(deal.board)
+    :playing(seat) if seat == you => your_turn(deal)
+    :playing(seat) => rivals_turn(deal.board, seat)
+    :gathering => verdict(deal.board.plays)
+    :scored => "The deal is over."
+  }
+}
+
+fn opening(board: Board) -> Text {
+  "{name_of(board.leader)} will lead. All four inks are dealt, from 1 to {board.rounds}."
+}
+
+fn your_turn(deal: Deal) -> Text {
+  best = best_play(deal.board.plays) else return "Your lead. Play any card."
+  if holds(deal.hands[you], deal.board.light_on(you), best.color) {
+    "You must follow {best.color.name}. {name_of(best.seat)}’s {best.card.rank} is winning."
+  } else {
+    "You have no {best.color.name} in this light, so throw away any card."
+  }
+}
+
+fn rivals_turn(board: Board, seat: Seat) -> Text {
+  led = board.led() else return "{name_of(seat)} is choosing a lead…"
+  "{led.label} was led. {name_of(seat)} is thinking…"
+}
+
+fn verdict(plays: [Play]) -> Text {
+  best = best_play(plays) else panic("a finished round has cards")
+  who = if best.seat == you { "You win" } else { "{name_of(best.seat)} wins" }
+  is_tied = plays.count(play => play.color == best.color and play.card.rank == best.card.rank) > 1
+  "{who} with the {if is_tied { "earlier " } else { "" }}{best.color.name} {best.card.rank}."
+}
