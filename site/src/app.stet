@@ -1,12 +1,26 @@
 import widgets/toasts
 import ./game
+import ./rules/afternoon { deal_count }
 import ./views/hand { Hand }
-import ./views/prediction { Prediction }
+import ./views/room { Room }
+import ./words
 
 view Page() {
-  <main class="dark">
-    if game.stage == :predicting { <Prediction/> }
-    <Hand/>
+  <div class="page dark">
+    <Masthead/>
+    <main>
+      <Room/>
+      <Hand/>
+    </main>
     <toasts.ToastList/>
-  </main>
+  </div>
+}
+
+view Masthead() {
+  <header>
+    <h1><img src="/icon.svg" alt=""/>"Tricks Under Colored Glass"</h1>
+    <p class="clock">
+      "{words.clock(game.afternoon)} · Deal {game.afternoon.deal_number() + 1} of {deal_count}"
+    </p>
+  </header>
 }

@@ -14,6 +14,9 @@ pub live deal = @afternoon.deal
 pub live board = @deal.board
 pub live stage = @deal.stage()
 
+// A view that has this as its key starts over with each deal.
+pub live deal_key = (@journal.seed, @afternoon.deal_number())
+
 fn random_seed() -> u32 { u32(Random.below(u32.max_value())) }
 
 // A move is dropped if another tab has moved first, since it was chosen for another position.

@@ -1,4 +1,5 @@
 // What the page says about the game.
+import ./rules/afternoon { Afternoon }
 import ./rules/board { Board }
 import ./rules/cards { Card }
 import ./rules/deal { Deal }
@@ -57,4 +58,11 @@ fn verdict(plays: [Play]) -> Text {
   who = if best.seat == you { "You win" } else { "{name_of(best.seat)} wins" }
   is_tied = plays.count(play => play.color == best.color and play.card.rank == best.card.rank) > 1
   "{who} with the {if is_tied { "earlier " } else { "" }}{best.color.name} {best.card.rank}."
+}
+
+// The first deal is at one o'clock, and each takes an hour.
+pub fn clock(afternoon: Afternoon) -> Text {
+  board = afternoon.deal.board
+  minutes = 60 * (afternoon.deal_number() + 1) + 60 * board.round() / board.rounds
+  "{minutes / 60}:{(minutes % 60).zero_pad(2)} pm"
 }

@@ -1,5 +1,6 @@
 // Each color has a shape too, so that nothing on the page depends on telling colors apart.
 import ../rules/glass { Color, Light }
+import ../words
 
 // Each outline fits a square of 24 units around the origin.
 pub table outline(color: Color) -> Literal {
@@ -20,4 +21,8 @@ pub view Emblem(color: Color) {
   <svg class="emblem tint-{color.name}" viewBox="-12 -12 24 24" role="img" aria-label={color.name}>
     <path d={outline(color)}/>
   </svg>
+}
+
+pub view LightName(light: Light) {
+  <span class="light-name tint-{tint_of(light)}">{words.light_label(light)}</span>
 }

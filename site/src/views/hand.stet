@@ -31,7 +31,7 @@ pub view Hand() {
     aria-label="Your hand"
   >
     <p class="prompt" role="status">{words.status(game.deal)}</p>
-    <ul tabindex="-1" key={(game.journal.seed, game.afternoon.deal_number())}>
+    <ul tabindex="-1" key={game.deal_key}>
       for card in game.deal.hands[you] key card.id() {
         <li>
           <HeldCard card={card}/>

@@ -1,0 +1,73 @@
+// The room: four players around the table, and the cards that they've put on it.
+import ../game
+import ../rules/seats { Seat, all_seats }
+import ../rules/trick { best_play }
+import ../words
+import ./card_face { CardFace }
+import ./emblem { LightName, tint_of }
+import ./portrait { Portrait }
+import ./prediction { Prediction }
+import ./sunlight { Sunbeams, Sunlight }
+
+pub view Room() {
+  <section class="room" aria-label="The card table" tabindex="-1">
+    <Sunlight key={game.deal_key} schedule={game.board.schedule} round={game.board.round()}/>
+    <Sunbeams hour={game.afternoon.deal_number() + 1}/>
+    for seat in all_seats { <Player seat={seat}/> }
+    <LastTrick/>
+    <PlayedCards/>
+    <div class="center">
+      if game.stage == :predicting { <Prediction key={game.deal_key}/> }
+    </div>
+  </section>
+}
+
+view Player(seat: Seat) {
+  live light = game.board.light_on(seat)
+
+  <div
+    class="player seat-{seat} tint-{tint_of(@light)}"
+    class.active={game.stage == :playing(seat)}
+  >
+    <div class="portrait"><Portrait seat={seat}/></div>
+    <div class="plaque">
+      <h2>{words.name_of(seat)}</h2>
+      <LightName light={@light}/>
+      if game.deal.predictions.get(seat) is some(predicted) {
+        won = game.board.wins(seat)
+        <p class="tally" class.exact={won == predicted} class.over={won > predicted} key={won}>
+          "Won {won} of {predicted}"
+        </p>
+      }
+    </div>
+  </div>
+}
+
+view PlayedCards() {
+  live best = best_play(game.board.plays)
+
+  <ol class="played" aria-label="This round">
+    for at, play in game.board.plays {
+      <li
+        class="seat-{play.seat}"
+        class.best={@best == play}
+        class.off-color={play.color != game.board.led()}
+      >
+        <span class="sr-only">{words.name_of(play.seat)}</span>
+        <CardFace card={play.card} color={play.color}/>
+        if at == 0 { <b class="led">"Led"</b> }
+      </li>
+    }
+  </ol>
+}
+
+// The cards that were just gathered slide away to their winner.
+view LastTrick() {
+  trick = game.board.tricks.last() else return
+
+  <ol class="gathered seat-{trick.winner}" key={game.board.round()} aria-hidden="true">
+    for play in trick.plays {
+      <li class="seat-{play.seat}"><CardFace card={play.card} color={play.color}/></li>
+    }
+  </ol>
+}
