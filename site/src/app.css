@@ -6,3 +6,4 @@ h1 img { width: 1.7rem }
 .clock { margin: 0; color: var(--brass) }
 
 main { display: grid; grid-template: 1fr auto / minmax(0, 1fr); height: calc(100dvh - 3.2rem); min-height: min-content }
+aside { display: grid; align-content: start; gap: 0.6rem; padding-bottom: 0.6rem }

@@ -1,8 +1,10 @@
 import widgets/toasts
 import ./game
 import ./rules/afternoon { deal_count }
+import ./views/glass_table { GlassTable }
 import ./views/hand { Hand }
 import ./views/room { Room }
+import ./views/schedule_table { ScheduleTable }
 import ./words
 
 view Page() {
@@ -12,6 +14,10 @@ view Page() {
       <Room/>
       <Hand/>
     </main>
+    <aside>
+      <GlassTable/>
+      <ScheduleTable/>
+    </aside>
     <toasts.ToastList/>
   </div>
 }

@@ -57,3 +57,10 @@ pub fn play_rounds(tab: BrowserTab, count: Int) {
 
   wait_for_turn(tab)
 }
+
+// Returns each row of a table, with a space between its cells.
+pub fn table_rows(tab: BrowserTab, table: Str) -> List<Text> {
+  List.filled_by(tab.count(css("{table} tbody tr")), at => {
+    tab.texts(css("{table} tbody tr:nth-of-type({at + 1}) td")).join(" ")
+  })
+}

@@ -1,0 +1,47 @@
+// The schedule of panes. Once a round is over, its row shows the cards that were played in it.
+import extra/data_table
+import ../game
+import ../rules/board { Trick }
+import ../rules/seats { Seat }
+import ../words
+import ./emblem { Emblem, LightName }
+import ./seat_columns { NumberedRow, columns_for_seats, seat_in }
+
+live rows =
+  List.filled_by(game.board.rounds, number => NumberedRow { number, heading: "{number + 1}" })
+
+pub view ScheduleTable() {
+  live table = data_table.table(@rows, row => row.heading, columns_for_seats("Round"))
+
+  <section class="sheet schedule">
+    <h2>"Schedule of panes" <small>"Your rivals read it too."</small></h2>
+    <data_table.Table table={@table} label="Schedule of panes" cards={false}>
+      view cell(row, field) {
+        if seat_in(field) is some(seat) {
+          match game.board.tricks.get(row.number) {
+            some(trick) => <PastPlay trick={trick} seat={seat}/>
+            none => <LightName light={game.board.schedule.light_on(seat, row.number)}/>
+          }
+        } else {
+          <span class.now={row.number == game.board.round()}>{row.heading}</span>
+        }
+      }
+    </data_table.Table>
+  </section>
+}
+
+view PastPlay(trick: Trick, seat: Seat) {
+  play = trick.plays.first_where(it => it.seat == seat) else return
+  has_won = trick.winner == seat
+
+  <span
+    class="past"
+    class.won={has_won}
+    role="img"
+    aria-label="{words.card_label(play.card, play.color)}{if has_won { ", won" } else { "" }}"
+  >
+    <b>"{play.card.rank}"</b>
+    <Emblem color={play.color}/>
+    if play.color != play.card.ink { <small>"(" <Emblem color={play.card.ink}/> ")"</small> }
+  </span>
+}
