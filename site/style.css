@@ -27,6 +27,9 @@ dialog, .toast { border-color: var(--rule); background: var(--wall); color: var(
 .tint-blue { --tint: #548ff7; --tint-pale: #a9c8ff; --tint-deep: #1c48ad }
 .tint-shade { --tint: #8b8496; --tint-pale: #d3cddb; --tint-deep: #453f50 }
 
+.gain { color: #97ebc1 }
+.loss { color: #ff9fa9 }
+
 @media (prefers-reduced-motion: reduce) {
   *, *::before, *::after { animation: none !important; transition: none !important }
 }

@@ -5,6 +5,7 @@ import ./views/glass_table { GlassTable }
 import ./views/hand { Hand }
 import ./views/room { Room }
 import ./views/schedule_table { ScheduleTable }
+import ./views/score_sheet { ScoreSheet }
 import ./words
 
 view Page() {
@@ -17,6 +18,7 @@ view Page() {
     <aside>
       <GlassTable/>
       <ScheduleTable/>
+      <ScoreSheet/>
     </aside>
     <toasts.ToastList/>
   </div>

@@ -43,10 +43,7 @@ pub fn playable(tab: BrowserTab) -> List<Text> { held(tab).filter(label => tab.i
 
 // Waits for the player's turn, or for the end of the deal.
 pub fn wait_for_turn(tab: BrowserTab) {
-  expect becomes_true(
-    20s,
-    () => tab.count(css(".your-turn")) == 1 or status(tab) == "The deal is over.",
-  )
+  expect becomes_true(20s, () => tab.count(css(".your-turn, .result")) == 1)
 }
 
 pub fn play_rounds(tab: BrowserTab, count: Int) {
@@ -63,4 +60,21 @@ pub fn table_rows(tab: BrowserTab, table: Str) -> List<Text> {
   List.filled_by(tab.count(css("{table} tbody tr")), at => {
     tab.texts(css("{table} tbody tr:nth-of-type({at + 1}) td")).join(" ")
   })
+}
+
+// Plays on without the page, as the player does in the sample, until so many deals are scored.
+pub fn after_deals(seed: u32, count: Int) -> Journal {
+  var journal = Journal { seed }
+  while journal.replay().results().size < count {
+    deal = journal.replay().deal
+    move = journal.automatic_move() else match deal.stage() {
+      :predicting => journal.predictions_with(2)
+      :playing(seat) => :play(seat, deal.choices(seat)[0])
+      else => :next_deal
+    }
+
+    expect journal.record(move)
+  }
+
+  journal
 }

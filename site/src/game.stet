@@ -1,6 +1,7 @@
 // The game that's on the page. The saved journal is its only state, and every tab shares it.
 import storage
 import ./journal { Journal }
+import ./rivals/strategy { Skill }
 import ./rules/afternoon { Move }
 import ./rules/cards { Card }
 import ./rules/seats { you }
@@ -13,6 +14,8 @@ pub live afternoon = @journal.replay()
 pub live deal = @afternoon.deal
 pub live board = @deal.board
 pub live stage = @deal.stage()
+pub live results = @afternoon.results()
+pub live totals = @afternoon.totals()
 
 // A view that has this as its key starts over with each deal.
 pub live deal_key = (@journal.seed, @afternoon.deal_number())
@@ -28,6 +31,10 @@ fn make(move: Move) {
 pub fn predict(wins: Size) { make(@journal.predictions_with(wins)) }
 
 pub fn play(card: Card) { make(:play(you, card)) }
+
+pub fn deal_again() { make(:next_deal) }
+
+pub fn start(skill: Skill) { @saved.set(Journal { seed: random_seed(), skill }) }
 
 task move_rivals {
   restart on @journal

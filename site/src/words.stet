@@ -4,6 +4,7 @@ import ./rules/board { Board }
 import ./rules/cards { Card }
 import ./rules/deal { Deal }
 import ./rules/glass { Color, Light }
+import ./rules/scoring { Outcome, bribe_cost }
 import ./rules/seats { Seat, you }
 import ./rules/trick { Play, best_play, holds }
 
@@ -25,13 +26,14 @@ pub fn card_label(card: Card, color: Color) -> Text {
   "{color.label} {card.rank}, {card.ink.name} ink"
 }
 
-pub fn status(deal: Deal) -> Text {
+pub fn status(afternoon: Afternoon) -> Text {
+  deal = afternoon.deal
   match deal.stage() {
     :predicting => opening(deal.board)
     :playing(seat) if seat == you => your_turn(deal)
     :playing(seat) => rivals_turn(deal.board, seat)
     :gathering => verdict(deal.board.plays)
-    :scored => "The deal is over."
+    :scored => reckoning(afternoon.results()[afternoon.deal_number()][you])
   }
 }
 
@@ -58,6 +60,34 @@ fn verdict(plays: [Play]) -> Text {
   who = if best.seat == you { "You win" } else { "{name_of(best.seat)} wins" }
   is_tied = plays.count(play => play.color == best.color and play.card.rank == best.card.rank) > 1
   "{who} with the {if is_tied { "earlier " } else { "" }}{best.color.name} {best.card.rank}."
+}
+
+fn reckoning(outcome: Outcome) -> Text {
+  bribe = if outcome.bribed { " The cat takes {bribe_cost} points." } else { "" }
+  "You predicted {outcome.predicted} and won {outcome.won}.{bribe}"
+}
+
+pub fn deal_headline(outcome: Outcome) -> Text {
+  if outcome.is_exact() { return "Just as you predicted!" }
+  off_by = (outcome.won - outcome.predicted).abs().with_noun("win", "wins")
+  if outcome.won > outcome.predicted { "That’s {off_by} too many" } else { "That’s {off_by} short" }
+}
+
+pub fn final_headline(winners: [Seat]) -> Text {
+  match winners {
+    [seat] if seat == you => "The afternoon is yours!"
+    [seat] => "{name_of(seat)} wins the afternoon"
+    else => "{winners.map(seat => name_of(seat)).join(" and ")} share the afternoon"
+  }
+}
+
+// These use a true minus sign, since a hyphen is easy to miss.
+pub fn number(points: Int) -> Text {
+  if points < 0 { "−{-points}" } else { "{points}" }
+}
+
+pub fn signed(points: Int) -> Text {
+  if points > 0 { "+{points}" } else { number(points) }
 }
 
 // The first deal is at one o'clock, and each takes an hour.

@@ -30,7 +30,7 @@ pub view Hand() {
     class.your-turn={@is_your_turn}
     aria-label="Your hand"
   >
-    <p class="prompt" role="status">{words.status(game.deal)}</p>
+    <p class="prompt" role="status">{words.status(game.afternoon)}</p>
     <ul tabindex="-1" key={game.deal_key}>
       for card in game.deal.hands[you] key card.id() {
         <li>

@@ -27,8 +27,6 @@
 .plaque { display: grid; justify-items: center; padding: 0.25rem 0.55rem; border: 1px solid #ffffff1c; border-radius: 0.6rem; background: #15101bdd; font-size: 0.85rem; line-height: 1.2 }
 h2 { margin: 0; font-size: 1.05rem; line-height: 1.15 }
 .tally { margin: 0; font-size: 0.95rem; font-weight: 700; animation: count 0.6s }
-.exact { color: #97ebc1 }
-.over { color: #ff9fa9 }
 
 .center { position: absolute; left: 50%; top: 50%; translate: -50% -50%; width: max-content; max-width: 96% }
 

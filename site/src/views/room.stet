@@ -7,6 +7,7 @@ import ./card_face { CardFace }
 import ./emblem { LightName, tint_of }
 import ./portrait { Portrait }
 import ./prediction { Prediction }
+import ./results { DealResult, FinalResult }
 import ./sunlight { Sunbeams, Sunlight }
 
 pub view Room() {
@@ -17,7 +18,13 @@ pub view Room() {
     <LastTrick/>
     <PlayedCards/>
     <div class="center">
-      if game.stage == :predicting { <Prediction key={game.deal_key}/> }
+      if game.stage == :predicting {
+        <Prediction key={game.deal_key}/>
+      } else if game.afternoon.is_over() {
+        <FinalResult/>
+      } else if game.stage == :scored {
+        <DealResult/>
+      }
     </div>
   </section>
 }
@@ -35,7 +42,7 @@ view Player(seat: Seat) {
       <LightName light={@light}/>
       if game.deal.predictions.get(seat) is some(predicted) {
         won = game.board.wins(seat)
-        <p class="tally" class.exact={won == predicted} class.over={won > predicted} key={won}>
+        <p class="tally" class.gain={won == predicted} class.loss={won > predicted} key={won}>
           "Won {won} of {predicted}"
         </p>
       }

@@ -1,0 +1,11 @@
+.result { animation: appear 0.9s }
+.result h2 { font-size: 1.35rem }
+ul { display: flex; gap: 0.6rem; margin: 0.2rem 0; padding: 0; list-style: none }
+li { display: grid; justify-items: center; width: 4.2rem; color: var(--muted-foreground); line-height: 1.2 }
+b { font-size: 1.4rem }
+.medallion { display: grid; width: 3.4rem; margin-bottom: 0.2rem; overflow: hidden; border: 2px solid var(--rule); border-radius: 50%; background: #6c6478 }
+.lit { color: var(--brass) }
+.lit .medallion { border-color: var(--paper); background: var(--brass); box-shadow: 0 0 18px #e9c27a99 }
+
+/* The last cards leave the table first. */
+@keyframes appear { from, 55% { opacity: 0; scale: 0.94 } }

@@ -1,0 +1,48 @@
+// The panels that end a deal and an afternoon.
+import ../game
+import ../rules/afternoon { front_runners }
+import ../rules/seats { Seat, all_seats, you }
+import ../words
+import ./portrait { Portrait }
+
+pub view DealResult() {
+  outcomes = game.results.last() else return
+
+  <section class="panel result" aria-label="This deal’s result">
+    <h2>{words.deal_headline(outcomes[you])}</h2>
+    <ul>
+      for seat in all_seats {
+        <Standing
+          seat={seat}
+          points={words.signed(outcomes[seat].points())}
+          is_lit={outcomes[seat].is_exact()}
+        />
+      }
+    </ul>
+    <button class="primary" autofocus on.click={game.deal_again()}>"Next deal"</button>
+  </section>
+}
+
+pub view FinalResult() {
+  live winners = front_runners(game.totals)
+
+  <section class="panel result" aria-label="The afternoon’s result">
+    <h2>{words.final_headline(@winners)}</h2>
+    <ul>
+      for seat in all_seats.sorted_by(it => -game.totals[it]) {
+        <Standing seat={seat} points={words.number(game.totals[seat])} is_lit={@winners.has(seat)}/>
+      }
+    </ul>
+    <button class="primary" on.click={game.start(game.journal.skill)}>
+      "Play another afternoon"
+    </button>
+  </section>
+}
+
+view Standing(seat: Seat, points: Str, is_lit: Bool) {
+  <li class.lit={is_lit}>
+    <div class="medallion"><Portrait seat={seat}/></div>
+    <span>"{words.name_of(seat)} "</span>
+    <b>{points}</b>
+  </li>
+}
