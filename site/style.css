@@ -55,7 +55,7 @@ dialog, .toast { border-color: var(--rule); background: var(--wall); color: var(
 .sheet h2 small { color: var(--muted-foreground); font-size: 0.8rem }
 .sheet > div { border: 0; background: none; box-shadow: none }
 .sheet table { width: 100%; table-layout: fixed; font-size: 0.88rem; line-height: 1.35 }
-.sheet :is(th, td) { height: auto; padding: clamp(0.1rem, 1.5vh - 0.52rem, 0.4rem) 0.2rem; border: 0; background: none }
-.sheet th { font-size: 0.82rem; box-shadow: none }
-.sheet tr { height: auto; background: none }
+.sheet :is(th, td) { height: auto; padding: clamp(0.1rem, 1.5vh - 0.52rem, 0.4rem) 0.2rem; border: 0; background: none; box-shadow: none }
+.sheet th { font-size: 0.82rem }
+.sheet tr { --row-background: transparent; height: auto; background: none }
 .sheet tr:has(.now) { border-radius: 0.4rem; background: #ffffff12; box-shadow: inset 0 0 0 1px #e9c27a66 }

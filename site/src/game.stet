@@ -4,6 +4,7 @@ import ./journal { Journal }
 import ./rivals/strategy { Skill }
 import ./rules/afternoon { Move }
 import ./rules/cards { Card }
+import ./rules/glass { Pane }
 import ./rules/seats { you }
 
 var first_journal = Journal { seed: random_seed() }
@@ -31,6 +32,8 @@ fn make(move: Move) {
 pub fn predict(wins: Size) { make(@journal.predictions_with(wins)) }
 
 pub fn play(card: Card) { make(:play(you, card)) }
+
+pub fn bribe(pane: Pane) { make(:bribe(pane)) }
 
 pub fn deal_again() { make(:next_deal) }
 

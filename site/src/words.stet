@@ -4,6 +4,7 @@ import ./rules/board { Board }
 import ./rules/cards { Card }
 import ./rules/deal { Deal }
 import ./rules/glass { Color, Light }
+import ./rules/schedule { Nap }
 import ./rules/scoring { Outcome, bribe_cost }
 import ./rules/seats { Seat, you }
 import ./rules/trick { Play, best_play, holds }
@@ -60,6 +61,22 @@ fn verdict(plays: [Play]) -> Text {
   who = if best.seat == you { "You win" } else { "{name_of(best.seat)} wins" }
   is_tied = plays.count(play => play.color == best.color and play.card.rank == best.card.rank) > 1
   "{who} with the {if is_tied { "earlier " } else { "" }}{best.color.name} {best.card.rank}."
+}
+
+// Says whom a nap would shade first, and in which rounds it would shade the player.
+pub fn nap_preview(board: Board, offered: Nap?) -> Text {
+  nap = offered else return "Its last card has been played."
+  first = board.schedule.seat_under(nap.pane, nap.from_round)
+  whom = if first == you { "you" } else { name_of(first) }
+  start = if nap.from_round == board.round() { "now" } else { "next round" }
+  var later = List<Text>()
+  for round in nap.from_round + 1..board.rounds {
+    if board.schedule.pane_over(you, round) == nap.pane { later.push("{round + 1}") }
+  }
+
+  if later.is_empty() { return "Shades {whom} {start}." }
+  rounds = if later.size == 1 { "round" } else { "rounds" }
+  "Shades {whom} {start}, and {if first == you { "again" } else { "you" }} in {rounds} {later.join(" and ")}."
 }
 
 fn reckoning(outcome: Outcome) -> Text {

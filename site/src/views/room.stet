@@ -4,6 +4,7 @@ import ../rules/seats { Seat, all_seats }
 import ../rules/trick { best_play }
 import ../words
 import ./card_face { CardFace }
+import ./cat { Cat }
 import ./emblem { LightName, tint_of }
 import ./portrait { Portrait }
 import ./prediction { Prediction }
@@ -15,6 +16,7 @@ pub view Room() {
     <Sunlight key={game.deal_key} schedule={game.board.schedule} round={game.board.round()}/>
     <Sunbeams hour={game.afternoon.deal_number() + 1}/>
     for seat in all_seats { <Player seat={seat}/> }
+    <Cat/>
     <LastTrick/>
     <PlayedCards/>
     <div class="center">

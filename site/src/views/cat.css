@@ -1,0 +1,26 @@
+.on-floor { position: absolute; right: 1.5%; bottom: 2%; display: grid; justify-items: center; gap: 0.15rem; width: auto; padding: 0; background: none; opacity: 1; transition: scale 0.2s, filter 0.3s }
+.on-floor :global(svg) { width: clamp(3.4rem, 21cqmin, 9rem); height: auto }
+.on-floor span { padding: 0.1rem 0.6rem; border: 1px solid var(--brass); border-radius: 1rem; background: var(--lead); color: var(--brass); font-size: 0.9rem; line-height: 1.3 }
+.on-floor:enabled:hover { scale: 1.06 }
+.on-floor:disabled { filter: brightness(0.6) }
+
+.napping { position: absolute; width: clamp(4rem, 15cqw, 11rem); translate: -50% -50%; transition: left 1.2s ease-in-out, top 1.2s ease-in-out; animation: settle 1s }
+.over-0 { left: 27%; top: 89% }
+.over-1 { left: 15%; top: 23% }
+.over-2 { left: 73%; top: 13% }
+.over-3 { left: 85%; top: 78% }
+
+/* The offer stays to one side, since the choice depends on the cards that it would cover. */
+.offer { width: min(24.5rem, 100vw - 2rem); margin: auto max(1rem, 50vw - 54rem) 1rem auto }
+.offer::backdrop { background: #0003 }
+
+/* The second half of a double tap on the cat must not buy a pane. */
+@keyframes arm { from, to { pointer-events: none } }
+
+.panes { display: grid; grid-template-columns: 1fr 1fr; gap: 0.6rem; margin: 1rem 0; animation: arm 0.4s }
+.panes button { display: grid; place-content: start; gap: 0.2rem; height: auto; padding: 0.7rem 0.8rem; border: 1px solid var(--tint); border-radius: 0.7rem; background: color-mix(in srgb, var(--tint) 16%, transparent); text-align: left; white-space: normal }
+.panes button:enabled:hover { background: color-mix(in srgb, var(--tint) 32%, transparent) }
+.panes b { font-size: 1.15rem }
+.panes small { color: var(--paper); font-size: 0.9rem; line-height: 1.25 }
+
+@keyframes settle { from { scale: 1.6; opacity: 0 } }

@@ -1,0 +1,76 @@
+import test_tabs { BrowserTab, css, open_tab }
+import ../driver { held, open_sample, play_rounds, playable, predict, status, table_rows }
+
+with test_tabs
+
+fn bribe(tab: BrowserTab, color: Str) {
+  tab.click("Bribe the cat")
+  tab.click(css(".panes > .tint-{color}"))
+}
+
+test "the cat's shade shows a hand in plain ink, and goes into the schedule" {
+  tab = open_sample()
+  bribe(tab, "green")
+  expect held(tab)[..2] == ["Red 2, red ink", "Gold 4, gold ink"]
+  expect table_rows(tab, ".schedule")[..2]
+    == ["1 Shade Sapphire Ruby Amber", "2 Amber Shade Sapphire Ruby"]
+  expect tab.texts(css(".glass-table .now")) == ["Shade"]
+  expect tab.name_of(css(".napping.over-0")) == "The cat is asleep on emerald"
+  expect tab.count(css(".pane.tint-shade")) == 1 and tab.count(css(".pane.tint-green")) == 0
+  expect not tab.is_visible("Bribe the cat")
+}
+
+test "a bribe is paid for once, and the cat is back for the next deal" {
+  tab = open_sample()
+  predict(tab, 2)
+  play_rounds(tab, 4)
+  bribe(tab, "green")
+  play_rounds(tab, 1)
+  expect status(tab) == "You predicted 2 and won 0. The cat takes 3 points."
+  tab.click("Next deal")
+  expect table_rows(tab, ".scores")[4] == "Total −7 5 15 −2"
+  expect tab.is_enabled("Bribe the cat")
+}
+
+test "the offer says what each pane would do, and the cat waits if a card lies under it" {
+  tab = open_sample()
+  predict(tab, 2)
+  play_rounds(tab, 2)
+  tab.click("Bribe the cat")
+  expect tab.texts(css(".panes small")) == [
+    "Shades you now.",
+    "Shades Odile now.",
+    "Shades Wren next round, and you in round 5.",
+    "Shades you next round.",
+  ]
+  tab.click(css(".panes > .tint-blue"))
+  expect tab.is_visible("Going up next round")
+  expect tab.name_of(css(".played .seat-3 svg")) == "Blue 3, green ink"
+  play_rounds(tab, 1)
+  expect held(tab) == ["Green 2, green ink", "Green 5, green ink"]
+}
+
+test "a pane that has nothing left to shade can't be bought" {
+  tab = open_sample()
+  predict(tab, 2)
+  play_rounds(tab, 4)
+  tab.click("Bribe the cat")
+  expect tab.texts(css(".panes :disabled b")) == ["Amber"]
+}
+
+test "an offer can be withdrawn, and the cat ignores the player on a rival's turn" {
+  tab = open_sample()
+  predict(tab, 2)
+  tab.click("Bribe the cat")
+  tab.click("Keep my sardine")
+  tab.click("Gold 2, red ink")
+  expect tab.is_disabled("Bribe the cat")
+}
+
+test "an offer lapses when another tab plays on" {
+  tab = open_sample()
+  tab.click("Bribe the cat")
+  expect tab.is_visible("Keep my sardine")
+  predict(open_tab("/"), 2)
+  expect not tab.is_visible("Keep my sardine")
+}
