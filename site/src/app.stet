@@ -1,12 +1,11 @@
+// Tricks Under Colored Glass, a card game in which drifting sunlight changes the suits.
 import widgets/toasts
-import ./game
-import ./rules/afternoon { deal_count }
 import ./views/glass_table { GlassTable }
 import ./views/hand { Hand }
+import ./views/masthead { Masthead }
 import ./views/room { Room }
 import ./views/schedule_table { ScheduleTable }
 import ./views/score_sheet { ScoreSheet }
-import ./words
 
 view Page() {
   <div class="page dark">
@@ -22,13 +21,4 @@ view Page() {
     </aside>
     <toasts.ToastList/>
   </div>
-}
-
-view Masthead() {
-  <header>
-    <h1><img src="/icon.svg" alt=""/>"Tricks Under Colored Glass"</h1>
-    <p class="clock">
-      "{words.clock(game.afternoon)} · Deal {game.afternoon.deal_number() + 1} of {deal_count}"
-    </p>
-  </header>
 }

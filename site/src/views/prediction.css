@@ -3,3 +3,4 @@
 .numbers button:hover { background: var(--rule) }
 .numbers button[aria-pressed="true"] { background: var(--brass); color: var(--lead) }
 .stakes { margin: 0; color: var(--muted-foreground); font-size: 0.9rem }
+.welcome { max-width: 21rem; margin: 0; color: var(--brass); font-size: 0.95rem; font-style: italic; line-height: 1.25; text-wrap: balance }

@@ -6,6 +6,12 @@ pub view Prediction() {
   var chosen: Wins? = none
 
   <section class="panel" aria-label="Your prediction">
+    if game.afternoon.deal_number() == 0 {
+      <p class="welcome">
+        "The highest card of the led color wins a round. "
+        "Then the light moves on, and your cards change color."
+      </p>
+    }
     <h2>"How many of the {game.board.rounds} rounds will you win?"</h2>
     <div class="numbers">
       for wins in 0..=game.board.rounds {

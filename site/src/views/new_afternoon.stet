@@ -1,0 +1,42 @@
+// Starts over, against rivals of the player's choosing.
+import widgets/dialog
+import ../game
+import ../rivals/strategy { Skill }
+
+table describe(skill: Skill) -> Str {
+  :drowsy    => "They had a large lunch, and play on a hunch."
+  :attentive => "They count the cards, but sometimes misjudge."
+  :sharp     => "They think every card through."
+}
+
+pub view NewAfternoon(on.close) {
+  var chosen = game.journal.skill
+
+  fn begin() {
+    game.start(@chosen)
+    on.close()
+  }
+
+  <dialog.Dialog aria-label="Choose your rivals" on.close={on.close()}>
+    <h2>"How awake are your rivals?"</h2>
+    <div class="segmented" role="group" aria-label="Rivals">
+      for skill in Skill.all {
+        <button
+          aria-pressed={@chosen == skill}
+          autofocus={@chosen == skill}
+          on.click={@chosen = skill}
+        >
+          {skill.label}
+        </button>
+      }
+    </div>
+    <p>"{describe(@chosen)} They never see your hand."</p>
+    if not game.journal.moves.is_empty() and not game.afternoon.is_over() {
+      <p class="loss">"This ends the afternoon that you’re playing."</p>
+    }
+    <footer>
+      <button on.click={on.close()}>"Cancel"</button>
+      <button class="primary" on.click={begin()}>"Deal the cards"</button>
+    </footer>
+  </dialog.Dialog>
+}
