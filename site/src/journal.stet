@@ -5,6 +5,7 @@ import random
 import ./rivals/knowledge { Knowledge }
 import ./rivals/strategy { Skill, choose_card, choose_prediction }
 import ./rules/afternoon { Afternoon, Move, deal_count }
+import ./rules/cards { Card }
 import ./rules/seats { all_seats, you }
 
 pub data Journal is Json { seed: u32, skill: Skill = :attentive, moves: List<Move> = [] }
@@ -45,5 +46,18 @@ pub fn Journal.automatic_move(self) -> Move? {
       :play(seat, choose_card(Knowledge(deal, seat), @skill, edit rng))
     :gathering => :gather
     :playing(_) | :predicting | :scored => none
+  }
+}
+
+pub type Advice = predict(Size) | play(Card)
+
+// Returns what a sharp rival would do in the player's place, knowing only what they know.
+pub fn Journal.advice(self) -> Advice? {
+  deal = @replay().deal
+  var rng = @luck()
+  match deal.stage() {
+    :predicting => :predict(choose_prediction(Knowledge(deal, you), :sharp, edit rng))
+    :playing(seat) if seat == you => :play(choose_card(Knowledge(deal, you), :sharp, edit rng))
+    :playing(_) | :gathering | :scored => none
   }
 }

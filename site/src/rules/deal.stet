@@ -78,10 +78,9 @@ pub fn Deal.play(edit self, seat: Seat, card: Card) -> Bool {
   true
 }
 
-// The cat listens to the player while they predict, and on their turn.
-pub fn Deal.can_bribe(self) -> Bool {
-  @board.schedule.nap is none and (@stage() == :predicting or @stage() == :playing(you))
-}
+pub fn Deal.waits_for_you(self) -> Bool { @stage() == :predicting or @stage() == :playing(you) }
+
+pub fn Deal.can_bribe(self) -> Bool { @board.schedule.nap is none and @waits_for_you() }
 
 pub fn Deal.bribe(edit self, pane: Pane) -> Bool {
   claim if not result { identical(self, old self) }

@@ -6,6 +6,7 @@ import ../words
 import ./card_face { CardFace }
 import ./cat { Cat }
 import ./emblem { LightName, tint_of }
+import ./hint { Hint }
 import ./portrait { Portrait }
 import ./prediction { Prediction }
 import ./results { DealResult, FinalResult }
@@ -16,6 +17,7 @@ pub view Room() {
     <Sunlight key={game.deal_key} schedule={game.board.schedule} round={game.board.round()}/>
     <Sunbeams hour={game.afternoon.deal_number() + 1}/>
     for seat in all_seats { <Player seat={seat}/> }
+    <Hint key={(game.journal.seed, game.journal.moves.size)}/>
     <Cat/>
     <LastTrick/>
     <PlayedCards/>
