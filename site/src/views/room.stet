@@ -9,6 +9,7 @@ import ./emblem { LightName, tint_of }
 import ./hint { Hint }
 import ./portrait { Portrait }
 import ./prediction { Prediction }
+import ./remark { Remark }
 import ./results { DealResult, FinalResult }
 import ./sunlight { Sunbeams, Sunlight }
 
@@ -41,6 +42,7 @@ view Player(seat: Seat) {
     class.active={game.stage == :playing(seat)}
   >
     <div class="portrait"><Portrait seat={seat}/></div>
+    <Remark seat={seat}/>
     <div class="plaque">
       <h2>{words.name_of(seat)}</h2>
       <LightName light={@light}/>
