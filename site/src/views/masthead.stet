@@ -2,6 +2,7 @@
 import icons { Icon }
 import ../game
 import ../rules/afternoon { deal_count }
+import ../sound
 import ../words
 import ./help { Help }
 import ./new_afternoon { NewAfternoon }
@@ -21,6 +22,14 @@ pub view Masthead() {
       </button>
       <button class="ghost" on.click={@is_starting_over = true}>
         <Icon name={icons.rotate_ccw}/><span>"New afternoon"</span>
+      </button>
+      <button
+        class="ghost icon"
+        aria-label="Sound"
+        aria-pressed={sound.is_on}
+        on.click={sound.toggle()}
+      >
+        <Icon name={if sound.is_on { icons.volume_2 } else { icons.volume_x }}/>
       </button>
     </nav>
   </header>
