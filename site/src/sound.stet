@@ -31,7 +31,8 @@ task ring_for_cards {
 }
 
 fn chime(color: Color) {
-  if not @is_on { return }
+  // A browser holds back notes until the first click, and would then play them all at once.
+  if not @is_on or not window.navigator.user_activation.has_been_active { return }
   if @audio is none and window.supports("AudioContext") { @audio = AudioContext() }
   context = @audio else return
 

@@ -1,8 +1,7 @@
-import test_tabs { browser_only }
+import test_tabs
 import ./driver { held, open_sample, play_rounds, predict }
 
 test "sound is off until it's asked for, and then stays on" with test_tabs {
-  browser_only()
   tab = open_sample()
   expect tab.attribute("Sound", "aria-pressed") == "false"
   tab.click("Sound")
