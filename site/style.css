@@ -20,6 +20,11 @@
 body { background: var(--room); color: var(--paper) }
 dialog, .toast { border-color: var(--rule); background: var(--wall); color: var(--paper) }
 
+/* Everything is sized in rems, so the whole page grows to suit a large screen. */
+@media (min-width: 100rem) and (min-height: 56rem) {
+  :root { font-size: 118% }
+}
+
 /* These set the color of whatever is drawn inside them. */
 .tint-red { --tint: #ee4560; --tint-pale: #ff9fa9; --tint-deep: #a8152f }
 .tint-gold { --tint: #f7bb35; --tint-pale: #ffe08f; --tint-deep: #8a5c00 }
@@ -55,7 +60,8 @@ dialog, .toast { border-color: var(--rule); background: var(--wall); color: var(
 .sheet h2 small { color: var(--muted-foreground); font-size: 0.8rem }
 .sheet > div { border: 0; background: none; box-shadow: none }
 .sheet table { width: 100%; table-layout: fixed; font-size: 0.88rem; line-height: 1.35 }
-.sheet :is(th, td) { height: auto; padding: clamp(0.1rem, 1.5vh - 0.52rem, 0.4rem) 0.2rem; border: 0; background: none; box-shadow: none }
+.sheet :is(th, td) { height: auto; padding: clamp(0.1rem, 1.5vh - 0.52rem, 0.45rem) 0.2rem; border: 0; background: none; box-shadow: none }
 .sheet th { font-size: 0.82rem }
+.schedule th:first-child { width: 3rem }
 .sheet tr { --row-background: transparent; height: auto; background: none }
 .sheet tr:has(.now) { border-radius: 0.4rem; background: #ffffff12; box-shadow: inset 0 0 0 1px #e9c27a66 }

@@ -20,7 +20,7 @@
 .your-turn .prompt { color: var(--brass); font-weight: 700 }
 
 ul {
-  --card-width: clamp(4.2rem, 11.5vh, 7.5rem);
+  --card-width: clamp(4.2rem, min(11.5vh, 18cqw), 7.5rem);
   display: flex;
   justify-content: center;
   gap: 1cqw;
@@ -42,3 +42,9 @@ button[aria-disabled="false"]:is(:hover, :focus-visible) { translate: 0 -0.7rem 
 .forecast span { margin-right: 0.1rem; color: var(--muted-foreground); font-size: 0.8rem; font-style: italic }
 
 @keyframes deal { from { translate: 0 -2rem; opacity: 0 } }
+
+@container (max-width: 40rem) {
+  .prompt { font-size: 1rem }
+  .forecast { gap: 1px; font-size: 0.75rem }
+  .forecast span { display: none }
+}

@@ -3,3 +3,14 @@ h1 { display: flex; align-items: center; gap: 0.5rem; margin: 0; font-size: 1.45
 h1 img { width: 1.7rem }
 .clock { margin: 0; color: var(--brass) }
 nav { display: flex; gap: 0; margin-left: auto }
+
+@media (max-width: 62rem) {
+  header { gap: 0; padding-top: 0.4rem }
+  h1 { flex-basis: 100%; font-size: 1.25rem }
+  h1 img { width: 1.3rem }
+}
+
+/* A phone has room for just the icons, and keeps their words for screen readers. */
+@media (max-width: 34rem) {
+  nav span { position: absolute; width: 1px; height: 1px; overflow: hidden; clip-path: inset(50%) }
+}

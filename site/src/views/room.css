@@ -48,6 +48,15 @@ li {
 .led { position: absolute; left: -0.6rem; top: -0.5rem; padding: 0 0.4rem; border: 1px solid var(--brass); border-radius: 1rem; background: var(--lead); font-size: 0.75rem }
 .gathered { opacity: 0; animation: leave 0.7s ease-in }
 
+/* In a narrow room, a panel would cover the players at the sides, so they move up out of its way. */
+@container (max-width: 42rem) {
+  .player:is(.seat-1, .seat-3):has(~ .center:not(:empty)) { top: 0.4rem; translate: -50% 0 }
+  .player:is(.seat-1, .seat-3):has(~ .center:not(:empty)) .plaque { display: none }
+  li { width: min(19cqh, 15cqw); left: calc(50% + var(--x) * 16.5%) }
+  .plaque { padding-inline: 0.35rem }
+  .tally { font-size: 0.85rem }
+}
+
 @keyframes count { 40% { scale: 1.25 } }
 @keyframes arrive { from { transform: translate(calc(var(--x) * 20cqw), calc(var(--y) * 28cqh)); opacity: 0 } }
 @keyframes leave {
