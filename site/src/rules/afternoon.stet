@@ -50,6 +50,15 @@ pub fn Afternoon.apply(edit self, move: Move) -> Bool {
   claim if not result { identical(self, old self) }
   claim if old @is_over() { not result }
 
+  // Within a deal, nobody can change a prediction, and nothing but a bribe changes the schedule.
+  claim if move is not :next_deal and not (old @deal).predictions.is_empty() {
+    @deal.predictions == old @deal.predictions
+  }
+
+  claim if move is not :next_deal and move is not :bribe(_) {
+    @deal.board.schedule == old @deal.board.schedule
+  }
+
   match move {
     :predict(predictions) => @deal.predict(predictions)
     :play(seat, card) => @deal.play(seat, card)

@@ -4,7 +4,7 @@ import ./board { Board }
 import ./cards { Card }
 import ./glass { Pane }
 import ./seats { Seat, seat_count, you }
-import ./trick { holds, playable }
+import ./trick { follows, holds, playable, winning_position }
 
 pub type Deal {
   pub readonly board: Board,
@@ -41,6 +41,13 @@ pub fn Deal.stage(self) -> Stage {
 
 // Returns the cards that this seat may play now.
 pub fn Deal.choices(self, seat: Seat) -> List<Card> {
+  claim every card: Card {
+    result.has(card)
+      == (@stage() == :playing(seat)
+        and @hands[seat].has(card)
+        and follows(card, @hands[seat], @board.light_on(seat), @board.led()))
+  }
+
   // The game can't get stuck on anyone's turn.
   claim result.is_empty() == (@stage() != :playing(seat))
 
@@ -83,6 +90,7 @@ pub fn Deal.waits_for_you(self) -> Bool { @stage() == :predicting or @stage() ==
 pub fn Deal.can_bribe(self) -> Bool { @board.schedule.nap is none and @waits_for_you() }
 
 pub fn Deal.bribe(edit self, pane: Pane) -> Bool {
+  claim result == (old @waits_for_you() and old @board.nap_on(pane) is not none)
   claim if not result { identical(self, old self) }
 
   @can_bribe() and @board.send_cat(pane)
@@ -90,6 +98,12 @@ pub fn Deal.bribe(edit self, pane: Pane) -> Bool {
 
 pub fn Deal.gather(edit self) -> Bool {
   claim result == (old @stage() == :gathering)
+  claim if result {
+    plays = old @board.plays
+    @board.leader == plays[winning_position(plays)].seat
+      and @board.wins(@board.leader) == (old @board).wins(@board.leader) + 1
+  }
+
   claim if not result { identical(self, old self) }
 
   if not @board.is_full() { return false }

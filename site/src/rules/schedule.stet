@@ -23,6 +23,8 @@ pub fn Schedule.is_blocked(self, pane: Pane, round: Size) -> Bool {
 }
 
 pub fn Schedule.light_on(self, seat: Seat, round: Size) -> Light {
+  claim result == :shade or result == :through(@pane_over(seat, round))
+
   pane = @pane_over(seat, round)
   if @is_blocked(pane, round) { :shade } else { :through(pane) }
 }

@@ -28,7 +28,7 @@ pub fn playable(hand: [Card], light: Light, led: Color?) -> List<Card> {
   hand
 }
 
-spec fn follows(card: Card, hand: [Card], light: Light, led: Color?) -> Bool {
+pub spec fn follows(card: Card, hand: [Card], light: Light, led: Color?) -> Bool {
   led == tint(light, card.ink) or every other in hand { led != tint(light, other.ink) }
 }
 
