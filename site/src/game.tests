@@ -40,3 +40,11 @@ test "a save that can't be read gives a new game" {
   play_rounds(tab, 1)
   expect held(tab).size == 4
 }
+
+test "a tab that missed a new game doesn't predict for a hand that it hasn't shown" {
+  tab = open_sample()
+  tab.store(:local, "afternoon", `{"seed":2}`, is_heard: false)
+  driver.predict(tab, 2)
+  expect status(tab) == "You will lead. All four inks are dealt, from 1 to 5."
+  expect held(tab)[0] == "Red 2, red ink"
+}

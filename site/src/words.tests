@@ -13,3 +13,9 @@ test "a round that was tied says why it went as it did" {
   ]
   expect verdict(plays) == "You win with the earlier red 4."
 }
+
+test "in a long deal, the cat's shade comes around twice" {
+  board = Board(8, 0, 0)
+  expect nap_preview(board, board.nap_on(:ruby)) == "Shades you now, and again in round 5."
+  expect nap_preview(board, board.nap_on(:amber)) == "Shades Odile now, and you in rounds 4 and 8."
+}

@@ -74,3 +74,12 @@ test "an offer lapses when another tab plays on" {
   predict(open_tab("/"), 2)
   expect not tab.is_visible("Keep my sardine")
 }
+
+test "the sleeping cat drifts with its pane" {
+  tab = open_sample()
+  bribe(tab, "red")
+  predict(tab, 2)
+  play_rounds(tab, 1)
+  expect tab.name_of(css(".napping.over-3")) == "The cat is asleep on ruby"
+  expect tab.texts(css(".player .light-name")) == ["Amber", "Emerald", "Sapphire", "Shade"]
+}

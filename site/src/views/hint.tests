@@ -1,5 +1,6 @@
 import test_tabs { css }
-import ../driver { open_sample, play_rounds, predict, wait_for_turn }
+import ../driver { open_game, open_sample, play_rounds, predict, wait_for_turn }
+import ../journal { Journal }
 
 with test_tabs
 
@@ -22,4 +23,13 @@ test "a hint for the prediction goes when the cat changes the schedule" {
   tab.click("Bribe the cat")
   tab.click(css(".panes > .tint-red"))
   expect tab.texts(css(".hint")) == ["Hint"]
+}
+
+test "a hint tells a card's color from its ink" {
+  // In this deal, the player's last card is the green 5, under amber.
+  tab = open_game(Journal { seed: 6 })
+  predict(tab, 2)
+  play_rounds(tab, 4)
+  tab.click("Hint")
+  expect tab.texts(css(".hint")) == ["Try the gold 5 in green ink."]
 }

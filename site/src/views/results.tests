@@ -43,3 +43,8 @@ test "the afternoon ends with the standings, and another can be started" {
   tab.click("Play another afternoon")
   expect table_rows(tab, ".scores")[4] == "Total 0 0 0 0" and held(tab).size == 5
 }
+
+test "a later deal's result is its own, and lights up those who were right" {
+  tab = open_game(after_deals(3, 2))
+  expect tab.texts(css(".result .lit")) == ["Barnaby +10", "Wren +15"]
+}

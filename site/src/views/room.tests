@@ -47,3 +47,11 @@ test "each patch of light falls on the player whose pane it is" {
   play_rounds(tab, 1)
   expect tints.filter_map(tint => seat_in(tab, tint)) == [3, 0, 1, 2]
 }
+
+test "a tally is marked while it's exact, and once it has gone over" {
+  tab = open_sample()
+  predict(tab, 2)
+  play_rounds(tab, 5)
+  expect tab.texts(css(".tally.gain")) == ["Won 0 of 0", "Won 2 of 2"]
+  expect tab.texts(css(".tally.loss")) == ["Won 3 of 2"]
+}
