@@ -33,12 +33,26 @@ pub fn Board.is_over(self) -> Bool { @round() == @rounds }
 
 pub fn Board.is_full(self) -> Bool { @plays.size == seat_count }
 
-pub fn Board.light_on(self, seat: Seat) -> Light { @schedule.light_on(seat, @round()) }
+pub fn Board.light_on(self, seat: Seat) -> Light {
+  claim result == @schedule.light_on(seat, @tricks.size)
 
-pub fn Board.led(self) -> Color? { @plays.first()?.color }
+  @schedule.light_on(seat, @round())
+}
+
+// What's led is the color that the first card shows, and not its ink.
+pub fn Board.led(self) -> Color? {
+  claim (result is none) == @plays.is_empty()
+  claim if result is some(color) { color == tint(@light_on(@leader), @plays[0].card.ink) }
+
+  @plays.first()?.color
+}
 
 pub fn Board.has_played(self, seat: Seat) -> Bool {
-  (seat + seat_count - @leader) % seat_count < @plays.size
+  claim result == any play in @plays { play.seat == seat }
+
+  position = (seat + seat_count - @leader) % seat_count
+  prove if position < @plays.size { @plays[position].seat == seat }
+  position < @plays.size
 }
 
 pub fn Board.cards_left(self, seat: Seat) -> Int {
@@ -48,6 +62,11 @@ pub fn Board.cards_left(self, seat: Seat) -> Int {
 pub fn Board.wins(self, seat: Seat) -> Size { @tricks.count(trick => trick.winner == seat) }
 
 pub fn Board.turn(self) -> Seat? {
+  claim (result is none) == (@tricks.size == @rounds or @plays.size == seat_count)
+  claim if result is some(seat) {
+    seat == (if @plays.last() is some(play) { seat_after(play.seat, 1) } else { @leader })
+  }
+
   if @is_over() or @is_full() { none } else { seat_after(@leader, @plays.size) }
 }
 
@@ -77,6 +96,11 @@ pub fn Board.gather(edit self) {
 // Returns the nap that a bribe would buy now, or none if there's none to be had. The cat waits a
 // round if a card has been played under that pane, since its shade would recolor the card.
 pub fn Board.nap_on(self, pane: Pane) -> Nap? {
+  spec has_card_under = any play in @plays { @schedule.pane_over(play.seat, @round()) == pane }
+  spec first_round = if has_card_under { @round() + 1 } else { @round() }
+  claim (result is not none) == (@schedule.nap is none and first_round < @rounds)
+  claim if result is some(nap) { nap.pane == pane and nap.from_round == first_round }
+
   delay = if @has_played(@schedule.seat_under(pane, @round())) { 1 } else { 0 }
   from_round = @round() + delay
   if @schedule.nap is none and from_round < @rounds { Nap { pane, from_round } } else { none }

@@ -34,6 +34,13 @@ pub fn Deal.new(take board: Board, take hands: List<List<Card>>) -> Deal {
 }
 
 pub fn Deal.stage(self) -> Stage {
+  claim match result {
+    :predicting => @predictions.is_empty()
+    :playing(seat) => @predictions.size == seat_count and @board.turn() == seat
+    :gathering => @board.plays.size == seat_count
+    :scored => @board.tricks.size == @board.rounds
+  }
+
   if @predictions.is_empty() { return :predicting }
   if @board.turn() is some(seat) { return :playing(seat) }
   if @board.is_full() { :gathering } else { :scored }
@@ -85,7 +92,11 @@ pub fn Deal.play(edit self, seat: Seat, card: Card) -> Bool {
   true
 }
 
-pub fn Deal.waits_for_you(self) -> Bool { @stage() == :predicting or @stage() == :playing(you) }
+pub fn Deal.waits_for_you(self) -> Bool {
+  claim result == (@predictions.is_empty() or @board.turn() == you)
+
+  @stage() == :predicting or @stage() == :playing(you)
+}
 
 pub fn Deal.can_bribe(self) -> Bool { @board.schedule.nap is none and @waits_for_you() }
 

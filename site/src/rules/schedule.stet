@@ -24,6 +24,8 @@ pub fn Schedule.is_blocked(self, pane: Pane, round: Size) -> Bool {
 
 pub fn Schedule.light_on(self, seat: Seat, round: Size) -> Light {
   claim result == :shade or result == :through(@pane_over(seat, round))
+  claim (result == :shade)
+    == (@nap is some(nap) and nap.pane == @pane_over(seat, round) and round >= nap.from_round)
 
   pane = @pane_over(seat, round)
   if @is_blocked(pane, round) { :shade } else { :through(pane) }
