@@ -5,6 +5,7 @@ import ./board { Board }
 import ./cards { Card, deal_hands }
 import ./deal { Deal }
 import ./glass { Pane }
+import ./rulebook
 import ./scoring { Outcome }
 import ./seats { Seat, all_seats, seat_count, you }
 
@@ -28,8 +29,13 @@ pub type Afternoon {
   earlier: List<List<Outcome>> = [],
 }
   claim @earlier.size < deal_count
+  claim @deal.board.rounds == first_hand_size + @earlier.size
 
-pub fn Afternoon.new(seed: Int) -> Afternoon { Afternoon { seed, deal: fresh_deal(seed, 0) } }
+pub fn Afternoon.new(seed: Int) -> Afternoon {
+  claim result.seed == seed and result.deal_number() == 0 and rulebook.is_newly_dealt(result)
+
+  Afternoon { seed, deal: fresh_deal(seed, 0) }
+}
 
 // The seed decides every deal, and each seat leads one of them.
 fn fresh_deal(seed: Int, number: DealNumber) -> Deal {
@@ -47,6 +53,8 @@ pub fn Afternoon.is_over(self) -> Bool {
 
 // Returns false if the rules don't allow the move now.
 pub fn Afternoon.apply(edit self, move: Move) -> Bool {
+  claim result == rulebook.allows(old self, move)
+  claim if result { rulebook.leads_to(old self, move, self) }
   claim if not result { identical(self, old self) }
   claim if old @is_over() { not result }
 

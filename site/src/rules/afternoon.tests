@@ -10,6 +10,17 @@ fn Skylight.color(self, seat: Int, card: Card) -> u8 {
   row[Int(card.ink)]
 }
 
+// Every seat tries every card that anyone holds, apart from those that the model allows.
+fn expect_refusals(edit game: Afternoon, turn: Int, allowed: [Card]) {
+  for card in game.deal.hands.flat_map(hand => hand) {
+    for seat in all_seats {
+      if seat != turn or not allowed.has(card) { expect not game.apply(:play(seat, card)) }
+    }
+  }
+
+  expect not game.apply(:gather) and not game.apply(:predict([0, 0, 0, 0]))
+}
+
 // Plays a round at random, with a bribe now and then, and returns the winner by the model.
 fn play_round(edit game: Afternoon, edit sky: Skylight, leader: Int, edit rng: random.Rng) -> Int {
   var led: u8? = none, best_rank = 0, winner = leader, promised = sky.blocked
@@ -27,6 +38,7 @@ fn play_round(edit game: Afternoon, edit sky: Skylight, leader: Int, edit rng: r
     allowed = if following.is_empty() { hand } else { following }
     expect game.deal.choices(seat) == allowed
     card = allowed[rng.below(allowed.size)]
+    expect_refusals(edit game, seat, allowed)
     expect game.apply(:play(seat, card))
     if led is none { led = sky.color(seat, card) }
     if led == sky.color(seat, card) and card.rank > best_rank {

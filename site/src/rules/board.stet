@@ -74,6 +74,8 @@ pub fn Board.turn(self) -> Seat? {
 // Deal.play that decides whether the card is allowed.
 pub fn Board.lay(edit self, card: Card) {
   require not @is_over() and not @is_full()
+  claim @plays.last() is some(play) and play.card == card and @plays == old @plays + [play]
+  claim identical(self, Board { ..old self, plays: @plays })
 
   seat = seat_after(@leader, @plays.size)
   @plays.push(Play { seat, card, color: tint(@light_on(seat), card.ink) })
@@ -87,7 +89,9 @@ pub fn Board.gather(edit self) {
     @wins(seat) == (old self).wins(seat) + (if seat == @leader { 1 } else { 0 })
   }
 
-  claim @round() == old @round() + 1 and @schedule == old @schedule
+  claim @round() == old @round() + 1 and @schedule == old @schedule and @rounds == old @rounds
+  claim @tricks == old @tricks + [Trick { plays: old @plays, winner: @leader }]
+  claim @plays.is_empty()
 
   @leader = @plays[winning_position(@plays)].seat
   @tricks.push(Trick { plays: replace(edit @plays, []), winner: @leader })
@@ -110,6 +114,7 @@ pub fn Board.nap_on(self, pane: Pane) -> Nap? {
 pub fn Board.send_cat(edit self, pane: Pane) -> Bool {
   claim if old @schedule.nap is not none { not result }
   claim if not result { identical(self, old self) }
+  claim if result { @is_after_bribe(old self, pane) }
 
   // A bribe always buys some shade, on the pane that was asked for and no other.
   claim if result {
@@ -119,4 +124,10 @@ pub fn Board.send_cat(edit self, pane: Pane) -> Bool {
   nap = @nap_on(pane) else return false
   @schedule.nap = nap
   true
+}
+
+// The nap that was on offer for that pane has gone into the schedule, and nothing else has changed.
+pub spec fn Board.is_after_bribe(self, was: Board, pane: Pane) -> Bool {
+  @schedule == Schedule { ..was.schedule, nap: was.nap_on(pane) }
+    and (@rounds, @leader, @plays, @tricks) == (was.rounds, was.leader, was.plays, was.tricks)
 }
