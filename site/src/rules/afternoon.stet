@@ -26,13 +26,14 @@ type DealNumber = Int where 0 <= it < deal_count
 pub type Afternoon {
   pub readonly seed: Int,
   pub readonly deal: Deal,
-  earlier: List<List<Outcome>> = [],
+  pub readonly earlier: List<List<Outcome>> = [],
 }
   claim @earlier.size < deal_count
   claim @deal.board.rounds == first_hand_size + @earlier.size
+  claim every row in @earlier { row.size == seat_count }
 
 pub fn Afternoon.new(seed: Int) -> Afternoon {
-  claim result.seed == seed and result.deal_number() == 0 and rulebook.is_newly_dealt(result)
+  claim result.seed == seed and result.earlier.is_empty() and rulebook.is_newly_dealt(result)
 
   Afternoon { seed, deal: fresh_deal(seed, 0) }
 }
@@ -48,6 +49,8 @@ fn fresh_deal(seed: Int, number: DealNumber) -> Deal {
 pub fn Afternoon.deal_number(self) -> DealNumber { @earlier.size }
 
 pub fn Afternoon.is_over(self) -> Bool {
+  claim result == (@earlier.size == 3 and @deal.board.tricks.size == 8)
+
   @deal_number() == deal_count - 1 and @deal.stage() == :scored
 }
 
@@ -93,10 +96,21 @@ fn outcomes(deal: Deal) -> List<Outcome> {
 
 // Returns each seat's outcome, for every deal that has been played to its end.
 pub fn Afternoon.results(self) -> List<List<Outcome>> {
+  claim if @deal.board.tricks.size == @deal.board.rounds {
+    rulebook.adds_score(@earlier, @deal, result)
+  } else {
+    result == @earlier
+  }
+
   if @deal.stage() == :scored { @earlier + [outcomes(@deal)] } else { @earlier }
 }
 
 pub fn Afternoon.totals(self) -> List<Int> {
+  claim result.size == seat_count
+  claim if @results() returns sheet {
+    every seat: Seat { result[seat] == sheet.sum(row => row[seat].points()) }
+  }
+
   results = @results()
   List.filled_by(seat_count, seat => results.sum(deal => deal[seat].points()))
 }

@@ -5,6 +5,7 @@ import ./board { Trick }
 import ./cards { Card }
 import ./deal { Deal }
 import ./glass { Pane, tint }
+import ./scoring { Outcome }
 import ./seats { Seat, you }
 import ./trick { Play, follows, winning_position }
 
@@ -21,20 +22,18 @@ pub spec fn allows(game: Afternoon, move: Move) -> Bool {
     :bribe(pane) =>
       (deal.predictions.is_empty() or board.turn() == you) and board.nap_on(pane) is not none
     :gather => board.plays.size == 4
-    :next_deal => board.tricks.size == board.rounds and game.deal_number() < 3
+    :next_deal => board.tricks.size == board.rounds and game.earlier.size < 3
   }
 }
 
 pub spec fn leads_to(was: Afternoon, move: Move, now: Afternoon) -> Bool {
-  now.seed == was.seed
-    and now.deal_number() == was.deal_number() + (if move is :next_deal { 1 } else { 0 })
-    and match move {
-      :predict(predictions) => is_predicted(was.deal, predictions, now.deal)
-      :play(seat, card) => is_played(was.deal, seat, card, now.deal)
-      :bribe(pane) => is_bribed(was.deal, pane, now.deal)
-      :gather => is_gathered(was.deal, now.deal)
-      :next_deal => is_newly_dealt(now)
-    }
+  now.seed == was.seed and (move is :next_deal or now.earlier == was.earlier) and match move {
+    :predict(predictions) => is_predicted(was.deal, predictions, now.deal)
+    :play(seat, card) => is_played(was.deal, seat, card, now.deal)
+    :bribe(pane) => is_bribed(was.deal, pane, now.deal)
+    :gather => is_gathered(was.deal, now.deal)
+    :next_deal => adds_score(was.earlier, was.deal, now.earlier) and is_newly_dealt(now)
+  }
 }
 
 spec fn is_predicted(was: Deal, predictions: [Size], now: Deal) -> Bool {
@@ -74,8 +73,19 @@ spec fn is_gathered(was: Deal, now: Deal) -> Bool {
 // The deals have 5, 6, 7 and 8 cards each, and each seat opens one. The cat starts on the floor.
 pub spec fn is_newly_dealt(game: Afternoon) -> Bool {
   board = game.deal.board
-  board.rounds == 5 + game.deal_number()
-    and board.leader == game.deal_number()
+  board.rounds == 5 + game.earlier.size
+    and board.leader == game.earlier.size
     and board.schedule.nap is none
     and game.deal.predictions.is_empty()
+}
+
+// The score sheet gains one row. Each seat is judged on its own prediction and its own wins, and
+// only the player pays for the cat.
+pub spec fn adds_score(was: [List<Outcome>], deal: Deal, now: [List<Outcome>]) -> Bool {
+  row = now.last() else return false
+  now == was + [row] and row.size == 4 and every seat: Seat {
+    deal.predictions.get(seat) == row[seat].predicted
+      and row[seat].won == deal.board.tricks.count(trick => trick.winner == seat)
+      and row[seat].bribed == (seat == you and deal.board.schedule.nap is not none)
+  }
 }

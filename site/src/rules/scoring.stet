@@ -16,6 +16,9 @@ pub fn Outcome.is_exact(self) -> Bool { @won == @predicted }
 pub fn Outcome.points(self) -> Int {
   // A true prediction always gains points, even after a bribe, and a false one always loses some.
   claim if @won == @predicted { result > 0 } else { result < 0 }
+  spec off_by = max(@won - @predicted, @predicted - @won)
+  spec before_bribe = if off_by == 0 { 5 + 5 * @won } else { -2 * off_by }
+  claim result == (if @bribed { before_bribe - 3 } else { before_bribe })
 
   cost = if @bribed { bribe_cost } else { 0 }
   if @is_exact() { return exact_bonus + points_per_win * @won - cost }
