@@ -2,7 +2,7 @@
 import json { Json }
 import random
 import ./board { Board }
-import ./cards { Card, deal_hands }
+import ./cards { Card, copies_in_deck, deal_hands }
 import ./deal { Deal }
 import ./glass { Pane }
 import ./rulebook
@@ -31,6 +31,10 @@ pub type Afternoon {
   claim @earlier.size < deal_count
   claim @deal.board.rounds == first_hand_size + @earlier.size
   claim every row in @earlier { row.size == seat_count }
+  // No card is ever lost or doubled.
+  claim every card: Card {
+    @deal.copies_of(card) == copies_in_deck(card, @deal.board.rounds)
+  }
 
 pub fn Afternoon.new(seed: Int) -> Afternoon {
   claim result.seed == seed and result.earlier.is_empty() and rulebook.is_newly_dealt(result)

@@ -121,3 +121,10 @@ pub fn Deal.gather(edit self) -> Bool {
   @board.gather()
   true
 }
+
+// Counts a card in the hands, on the table and in the rounds that have been gathered.
+pub spec fn Deal.copies_of(self, card: Card) -> Int {
+  @hands.sum(hand => hand.count_of(card))
+    + @board.plays.count(play => play.card == card)
+    + @board.tricks.sum(trick => trick.plays.count(play => play.card == card))
+}
