@@ -2,11 +2,10 @@
 // through the rules again, so no saved text can put the game in a state that they forbid.
 import json { Json }
 import random
-import ./rivals/knowledge { Knowledge }
-import ./rivals/strategy { Skill, choose_card, choose_prediction }
+import ./rivals/decisions { Advice }
+import ./rivals/strategy { Skill }
 import ./rules/afternoon { Afternoon, Move, deal_count }
-import ./rules/cards { Card }
-import ./rules/seats { all_seats, you }
+import ./rules/deal { Deal }
 
 pub data Journal is Json { seed: u32, skill: Skill = :attentive, moves: List<Move> = [] }
 
@@ -28,36 +27,32 @@ pub fn Journal.record(edit self, move: Move) -> Bool {
 // The streams below deal_count shuffle the cards.
 fn Journal.luck(self) -> random.Rng { random.stream(@seed, deal_count + @moves.size) }
 
-// The rivals predict at the same moment as the player, so all four see the same schedule.
+// A decision is made on the deal that the page shows, with any bribe in it. Its luck comes from the
+// seed and the number of moves alone, so no card can reach a rival that way.
+spec fn Journal.is_fair_basis(self, deal: Deal, luck: random.Rng) -> Bool {
+  deal == @replay().deal and luck == random.stream(@seed, deal_count + @moves.size)
+}
+
 pub fn Journal.predictions_with(self, yours: Size) -> Move {
-  deal = @replay().deal
-  var rng = @luck()
-  :predict(all_seats.map(seat => {
-    if seat == you { yours } else { choose_prediction(Knowledge(deal, seat), @skill, edit rng) }
-  }))
+  claim any decisions.predictions(deal, own, skill, luck) returned all {
+    @is_fair_basis(deal, luck) and own == yours and skill == @skill and result == :predict(all)
+  }
+
+  :predict(decisions.predictions(@replay().deal, yours, @skill, @luck()))
 }
 
-// Returns what happens next by itself, or none if the game is waiting for the player.
 pub fn Journal.automatic_move(self) -> Move? {
-  deal = @replay().deal
-  var rng = @luck()
-  match deal.stage() {
-    :playing(seat) if seat != you =>
-      :play(seat, choose_card(Knowledge(deal, seat), @skill, edit rng))
-    :gathering => :gather
-    :playing(_) | :predicting | :scored => none
+  claim any decisions.automatic_move(deal, skill, luck) returned move {
+    @is_fair_basis(deal, luck) and skill == @skill and result == move
   }
+
+  decisions.automatic_move(@replay().deal, @skill, @luck())
 }
 
-pub type Advice = predict(Size) | play(Card)
-
-// Returns what a sharp rival would do in the player's place, knowing only what they know.
 pub fn Journal.advice(self) -> Advice? {
-  deal = @replay().deal
-  var rng = @luck()
-  match deal.stage() {
-    :predicting => :predict(choose_prediction(Knowledge(deal, you), :sharp, edit rng))
-    :playing(seat) if seat == you => :play(choose_card(Knowledge(deal, you), :sharp, edit rng))
-    :playing(_) | :gathering | :scored => none
+  claim any decisions.advice(deal, luck) returned advice {
+    @is_fair_basis(deal, luck) and result == advice
   }
+
+  decisions.advice(@replay().deal, @luck())
 }

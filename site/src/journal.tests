@@ -1,3 +1,5 @@
+import ./rules/seats { you }
+
 // The player predicts one win, and leads their first card.
 fn begun(seed: u32) -> Journal {
   var journal = Journal { seed }
@@ -36,4 +38,12 @@ test "a journal of any moves at all gives a game that can go on" (seed: u32, mov
   journal.moves.extend(moves)
   while journal.automatic_move() is some(move) { expect journal.record(move) }
   expect not journal.replay().deal.choices(you).is_empty()
+}
+
+test "the rivals' predictions take account of a bribe" {
+  // A refused move takes the bribe's place in the other game, so that both have the same luck.
+  expect [u32(1), 2, 3, 4].any(seed => {
+    Journal { seed, moves: [:bribe(:ruby)] }.predictions_with(0)
+      != Journal { seed, moves: [:gather] }.predictions_with(0)
+  })
 }

@@ -11,6 +11,8 @@ pub data Knowledge { seat: Seat, hand: List<Card>, board: Board, predictions: Li
 
 pub fn Knowledge.new(deal: Deal, seat: Seat) -> Knowledge {
   claim result.board.schedule == deal.board.schedule
+  claim result.board == deal.board and result.predictions == deal.predictions
+  claim result.seat == seat and result.hand == deal.hands[seat]
 
   Knowledge { seat, hand: deal.hands[seat], board: deal.board, predictions: deal.predictions }
 }

@@ -1,7 +1,7 @@
 // A hint for the move that the player has to make now.
 import icons { Icon }
 import ../game
-import ../journal { Advice }
+import ../rivals/decisions { Advice }
 import ../rules/glass { tint }
 import ../rules/seats { you }
 
