@@ -1,11 +1,31 @@
 // Tricks Under Colored Glass, a card game in which drifting sunlight changes the suits.
 import widgets/toasts
+import ./journal { Journal }
+import ./rivals/strategy { choose_card, choose_prediction }
+import ./rules/seats { you }
 import ./views/glass_table { GlassTable }
 import ./views/hand { Hand }
 import ./views/masthead { Masthead }
 import ./views/room { Room }
 import ./views/schedule_table { ScheduleTable }
 import ./views/score_sheet { ScoreSheet }
+
+// The rivals' moves are saved only in the very journal that they were chosen for.
+claim before Journal.record(journal, move) {
+  match move {
+    :predict(_) => any Journal.predictions_with(asked, _) returned chosen {
+      asked == journal and chosen == move
+    }
+    :play(seat, _) if seat != you => any Journal.automatic_move(asked) returned chosen {
+      asked == journal and chosen == move
+    }
+    else => true
+  }
+}
+
+// No handler goes around the journal to ask the strategy itself.
+claim never uses choose_card except [Journal.automatic_move, Journal.advice]
+claim never uses choose_prediction except [Journal.predictions_with, Journal.advice]
 
 view Page() {
   <div class="page dark">

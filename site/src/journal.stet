@@ -6,17 +6,40 @@ import ./rivals/decisions { Advice }
 import ./rivals/strategy { Skill }
 import ./rules/afternoon { Afternoon, Move, deal_count }
 import ./rules/deal { Deal }
+import ./rules/rulebook
 
 pub data Journal is Json { seed: u32, skill: Skill = :attentive, moves: List<Move> = [] }
 
 pub fn Journal.replay(self) -> Afternoon {
+  claim result == replayed(@seed, @moves)
+
+  // Not even a save that was written by hand can crash or hang the rules.
+  claim never panics
+  claim terminates
+
   var afternoon = Afternoon(@seed)
   for move in @moves { _ = afternoon.apply(move) }
   afternoon
 }
 
+spec fn replayed(seed: u32, moves: [Move]) -> Afternoon {
+  last = moves.last() else return Afternoon(seed)
+  after_move(replayed(seed, moves[..moves.size - 1]), last)
+}
+
+// A claim can't make a call that edits, so it goes through this.
+fn after_move(take afternoon: Afternoon, move: Move) -> Afternoon {
+  _ = afternoon.apply(move)
+  afternoon
+}
+
 // Returns false if the rules don't allow the move now.
 pub fn Journal.record(edit self, move: Move) -> Bool {
+  claim result == rulebook.allows(old @replay(), move)
+  claim @seed == old @seed and @skill == old @skill
+  claim if result { @moves == old @moves + [move] } else { @moves == old @moves }
+  claim if result { rulebook.leads_to(old @replay(), move, @replay()) }
+
   var afternoon = @replay()
   if not afternoon.apply(move) { return false }
   @moves.push(move)

@@ -18,6 +18,7 @@ pub type Deal {
   // No card is played before the predictions are made.
   claim @predictions.size == seat_count
     or (@predictions.is_empty() and @board.round() == 0 and @board.plays.is_empty())
+  claim every wins in @predictions { wins <= @board.rounds }
   // Nobody who has played another color is holding the led one.
   claim every play in @board.plays {
     play.color == @board.plays[0].color
