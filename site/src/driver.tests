@@ -2,12 +2,17 @@
 import json
 import test_tabs { BrowserTab, becomes_true, css, open_blank_tab }
 import ./journal { Journal }
+import ./rivals/strategy { Skill }
 
 pub fn open_game(journal: Journal) -> BrowserTab {
   tab = open_blank_tab()
   tab.store(:local, "afternoon", json.encode(journal))
   tab.visit("/")
   tab
+}
+
+pub fn saved_game(tab: BrowserTab) -> Journal {
+  json.decode<Journal>(tab.stored(:local, "afternoon") else panic("nothing has been saved"))
 }
 
 // The player leads the first deal from red2, gold4, green2, green5 and blue2, and sits under
@@ -63,8 +68,8 @@ pub fn table_rows(tab: BrowserTab, table: Str) -> List<Text> {
 }
 
 // Plays on without the page, as the player does in the sample, until so many deals are scored.
-pub fn after_deals(seed: u32, count: Int) -> Journal {
-  var journal = Journal { seed }
+pub fn after_deals(seed: u32, count: Int, skill: Skill = :attentive) -> Journal {
+  var journal = Journal { seed, skill }
   while journal.replay().results().size < count {
     deal = journal.replay().deal
     move = journal.automatic_move() else match deal.stage() {

@@ -1,7 +1,8 @@
 import test_tabs { css }
 import ../driver {
-  after_deals, held, open_game, open_sample, play_rounds, predict, status, table_rows,
+  after_deals, held, open_game, open_sample, play_rounds, predict, saved_game, status, table_rows,
 }
+import ../rivals/strategy { Skill }
 
 with test_tabs
 
@@ -47,4 +48,13 @@ test "the afternoon ends with the standings, and another can be started" {
 test "a later deal's result is its own, and lights up those who were right" {
   tab = open_game(after_deals(3, 2))
   expect tab.texts(css(".result .lit")) == ["Barnaby +10", "Wren +15"]
+}
+
+test "another afternoon has new cards, and rivals as sharp as before" {
+  var finished = after_deals(3, 4)
+  finished.skill = each(Skill.drowsy, Skill.sharp)
+  tab = open_game(finished)
+  tab.click("Play another afternoon")
+  next = saved_game(tab)
+  expect next.skill == finished.skill and next.seed != finished.seed and next.moves == []
 }

@@ -1,0 +1,31 @@
+import test_tabs { css }
+import ../driver { after_deals, open_game, play_rounds, predict, saved_game }
+import ../journal { Journal }
+
+with test_tabs
+
+test "a deal on the page is played by the rivals that were chosen" {
+  (was, label, chosen) = each(
+    (Skill.sharp, "Drowsy", Skill.drowsy),
+    (Skill.drowsy, "Attentive", Skill.attentive),
+    (Skill.attentive, "Sharp", Skill.sharp),
+  )
+  tab = open_game(Journal { seed: 3, skill: was })
+  tab.click("New afternoon")
+  tab.click(label)
+  tab.click("Deal the cards")
+  predict(tab, 2)
+  play_rounds(tab, 5)
+  played = saved_game(tab)
+  expect played == after_deals(played.seed, 1, skill: chosen)
+}
+
+test "a choice that's canceled is forgotten" {
+  tab = open_game(Journal { seed: 3, skill: :drowsy })
+  tab.click("New afternoon")
+  tab.click("Sharp")
+  tab.click("Cancel")
+  expect saved_game(tab) == Journal { seed: 3, skill: :drowsy }
+  tab.click("New afternoon")
+  expect tab.texts(css(".segmented [aria-pressed=true]")) == ["Drowsy"]
+}
