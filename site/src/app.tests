@@ -1,5 +1,7 @@
+import random
 import test_tabs { css, wait }
-import ./driver { after_deals, open_game, open_sample }
+import ./driver { after_deals, open_game, open_sample, playable, predict, wait_for_turn }
+import ./referee
 
 with test_tabs
 
@@ -23,4 +25,37 @@ test "clicking at random never breaks the page" {
     tab.run_random_steps(10)
     wait(5s)
   }
+}
+
+test "each deal is played by the table and the schedule that the page shows" {
+  set_time_limit(2m)
+
+  // In the second deal the player is last to play, so the cat has to wait a round for Wren's pane.
+  (number, predicted, bribe_round, bribed_seat) =
+    each((0, 0, 1, 1), (1, 1, 0, 3), (2, 3, 2, 0), (3, 8, 1, 2))
+  rounds = 5 + number
+  var rng = random.new(number)
+  tab = open_game(after_deals(11, number))
+  if number > 0 { tab.click("Next deal") }
+  expect tab.texts(css(".numbers button")) == List.filled_by(rounds + 1, wins => "{wins}")
+  predict(tab, predicted)
+  for round in 0..rounds {
+    wait_for_turn(tab)
+    if round == bribe_round {
+      pane = tab.texts(css(".player .light-name"))[bribed_seat]
+      tab.click("Bribe the cat")
+      tab.click(css(".panes .light-name", text: pane))
+    }
+
+    referee.check_turn(tab, round)
+    card = rng.choice(playable(tab)) else panic("there's always a card to play")
+    tab.click(card)
+    expect tab.name_of(css(".played .seat-0 svg")) == card
+  }
+
+  wait_for_turn(tab)
+  wins = referee.check_winners(tab, rounds, number)
+  tallies = tab.texts(css(".tally"))
+  expect tallies[0] == "Won {wins[0]} of {predicted}"
+  for seat in 1..4 { expect tallies[seat].starts_with("Won {wins[seat]} of") }
 }
