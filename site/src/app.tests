@@ -1,6 +1,7 @@
 import random
 import test_tabs { css, wait }
 import ./driver { after_deals, open_game, open_sample, playable, predict, wait_for_turn }
+import ./journal { Journal }
 import ./referee
 
 with test_tabs
@@ -58,4 +59,16 @@ test "each deal is played by the table and the schedule that the page shows" {
   tallies = tab.texts(css(".tally"))
   expect tallies[0] == "Won {wins[0]} of {predicted}"
   for seat in 1..4 { expect tallies[seat].starts_with("Won {wins[seat]} of") }
+}
+
+test "a new deal looks the same whatever the rivals hold" {
+  // These seeds give the player the same hand, under the same schedule.
+  (first, second) = (Journal { seed: 247 }, Journal { seed: 447 })
+  for seat in 1..4 {
+    expect first.replay().deal.hands[seat] != second.replay().deal.hands[seat]
+  }
+
+  seen = open_game(first).screen()
+  expect open_game(second).screen() == seen
+  expect open_sample().screen() != seen
 }

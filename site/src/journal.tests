@@ -1,5 +1,7 @@
 import ./rules/seats { you }
 
+const saved_afternoon: [u8] = embed "saved_afternoon.json"
+
 // The player predicts one win, and leads their first card.
 fn begun(seed: u32) -> Journal {
   var journal = Journal { seed }
@@ -46,4 +48,13 @@ test "the rivals' predictions take account of a bribe" {
     Journal { seed, moves: [:bribe(:ruby)] }.predictions_with(0)
       != Journal { seed, moves: [:gather] }.predictions_with(0)
   })
+}
+
+// If this fails, so will the games that people have saved, since they hold a seed and no hands.
+test "a game that an earlier version saved still replays" {
+  journal = json.decode<Journal>(saved_afternoon)
+  var afternoon = Afternoon(journal.seed)
+  for move in journal.moves { expect afternoon.apply(move) }
+  expect journal.skill == :sharp and afternoon.is_over()
+  expect afternoon.totals() == [8, 33, 9, 24]
 }

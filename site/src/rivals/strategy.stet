@@ -24,7 +24,9 @@ claim 0 < Skill.drowsy.guesses < Skill.attentive.guesses < Skill.sharp.guesses
 pub fn choose_prediction(known: Knowledge, skill: Skill, edit rng: random.Rng) -> Size {
   claim result <= known.board.rounds
   claim before Knowledge.guesses(guesser, count, _) { guesser == known and count == skill.guesses }
-  claim before points_at_end(board, _, _, scorer) { board.schedule == known.board.schedule and scorer == known.seat }
+  claim before points_at_end(board, _, _, scorer) {
+    board.schedule == known.board.schedule and scorer == known.seat
+  }
 
   var points = List.filled(known.board.rounds + 1, 0)
   for hands in known.guesses(skill.guesses, edit rng) {
@@ -41,7 +43,9 @@ pub fn choose_prediction(known: Knowledge, skill: Skill, edit rng: random.Rng) -
 pub fn choose_card(known: Knowledge, skill: Skill, edit rng: random.Rng) -> Card {
   claim playable(known.hand, known.board.light_on(known.seat), known.board.led()).has(result)
   claim before Knowledge.guesses(guesser, count, _) { guesser == known and count == skill.guesses }
-  claim before points_at_end(board, _, _, scorer) { board.schedule == known.board.schedule and scorer == known.seat }
+  claim before points_at_end(board, _, _, scorer) {
+    board.schedule == known.board.schedule and scorer == known.seat
+  }
 
   choices = playable(known.hand, known.board.light_on(known.seat), known.board.led())
   if choices.size == 1 { return choices[0] }

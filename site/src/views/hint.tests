@@ -33,3 +33,10 @@ test "a hint tells a card's color from its ink" {
   tab.click("Hint")
   expect tab.texts(css(".hint")) == ["Try the gold 5 in green ink."]
 }
+
+test "a hint for the prediction gives the number that was advised" {
+  expect Journal { seed: 3 }.advice() == :predict(1)
+  tab = open_sample()
+  tab.click("Hint")
+  expect tab.texts(css(".hint")) == ["Try predicting 1."]
+}

@@ -12,6 +12,16 @@ test "the rules show one card in three lights" {
   expect not tab.is_visible("Back to the table")
 }
 
+test "the rules give the scores and the price of a bribe" {
+  tab = open_sample()
+  tab.click("How to play")
+  expect tab.has_text(
+    css(".help"),
+    "you gain 5 points, and 5 more for each win. Otherwise you lose 2 for",
+  )
+  expect tab.has_text(css(".help"), "once a deal, for 3 points")
+}
+
 test "starting over warns of a game in progress, and can be canceled" {
   tab = open_sample()
   tab.click("New afternoon")
