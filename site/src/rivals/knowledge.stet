@@ -27,6 +27,8 @@ data Unseen { card: Card, holders: List<Seat> }
 
 // Each guess has all four hands, and fits everything that's been played.
 pub fn Knowledge.guesses(self, count: Size, edit rng: random.Rng) -> List<List<List<Card>>> {
+  claim result.size == count
+
   // Placing the most restricted cards first makes a dead end rare.
   unseen = @unseen().sorted_by(it => it.holders.size)
   var guesses = List<List<List<Card>>>()

@@ -1,4 +1,6 @@
 import ../rules/afternoon { Afternoon }
+import ../rules/cards { HandSize, deal_hands }
+import ../rules/glass { Pane }
 import ../rules/notation { card, hand }
 
 test "a player who didn't follow red under ruby is guessed to have no red or gold ink" {
@@ -22,6 +24,29 @@ test "every guess shares out just the cards that are left" (seed: u32) {
       expect guess[seat] == deal.hands[seat]
       expect guess.map(held => held.size) == deal.hands.map(held => held.size)
       expect all_ids(guess) == all_ids(deal.hands)
+    }
+
+    choices = deal.choices(seat)
+    expect deal.play(seat, choices[rng.below(choices.size)])
+    _ = deal.gather()
+  }
+}
+
+// If it did, the guessing might never end, and the page would hang.
+test "nobody rules out the seat that really holds a card" (
+  seed: u32,
+  size: HandSize,
+  leader: Seat,
+  ruby: Seat,
+  pane: Pane,
+) {
+  var rng = random.new(seed)
+  var deal = Deal(Board(size, leader, ruby), deal_hands(size, edit rng))
+  expect deal.predict([0, 0, 0, 0])
+  while deal.stage() is :playing(seat) {
+    if rng.chance(0.3) { _ = deal.bribe(pane) }
+    for it in Knowledge(deal, seat).unseen() {
+      expect it.holders.any(holder => deal.hands[holder].has(it.card))
     }
 
     choices = deal.choices(seat)
