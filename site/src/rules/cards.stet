@@ -33,7 +33,6 @@ pub fn deck(hand_size: HandSize) -> List<Card> {
 
     spec earlier = cards
     for rank in 1..hand_size + 1 {
-      invariant cards.size == earlier.size + rank - 1
       invariant every card: Card {
         cards.count_of(card)
           == earlier.count_of(card) + (if card.ink == ink and card.rank < rank { 1 } else { 0 })
@@ -83,8 +82,5 @@ proof fn dealing_keeps(
 
   claim hands[..dealt].sum(hand => hand.count_of(card)) == cards[..dealt * size].count_of(card)
 
-  if dealt > 0 {
-    dealing_keeps(card, cards, hands, size, dealt - 1)
-    permutation_count_of(hands[dealt - 1], cards[(dealt - 1) * size..dealt * size], card)
-  }
+  if dealt > 0 { dealing_keeps(card, cards, hands, size, dealt - 1) }
 }
