@@ -1,5 +1,8 @@
+import json
 import test_tabs { open_blank_tab, open_tab, wait }
-import ./driver { held, open_sample, play_rounds, status, wait_for_turn }
+import ./driver {
+  after_deals, held, open_game, open_sample, play_rounds, saved_game, status, wait_for_turn,
+}
 
 with test_tabs
 
@@ -47,4 +50,12 @@ test "a tab that missed a new game doesn't predict for a hand that it hasn't sho
   driver.predict(tab, 2)
   expect status(tab) == "You will lead. All four inks are dealt, from 1 to 5."
   expect held(tab)[0] == "Red 2, red ink"
+}
+
+test "a tab that still shows a finished afternoon doesn't erase the next one" {
+  tab = open_game(after_deals(3, 4))
+  next = after_deals(5, 2)
+  tab.store(:local, "afternoon", json.encode(next), is_heard: false)
+  tab.click("Play another afternoon")
+  expect saved_game(tab) == next
 }
