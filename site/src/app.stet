@@ -1,8 +1,10 @@
 // Tricks Under Colored Glass, a card game in which drifting sunlight changes the suits.
 import widgets/toasts
+import ./game
 import ./journal { Journal }
 import ./rivals/strategy { choose_card, choose_prediction }
 import ./rules/seats { you }
+import ./sound
 import ./views/glass_table { GlassTable }
 import ./views/hand { Hand }
 import ./views/masthead { Masthead }
@@ -26,6 +28,9 @@ claim before Journal.record(journal, move) {
 // No handler goes around the journal to ask the strategy itself.
 claim never uses choose_card except [Journal.automatic_move, Journal.advice]
 claim never uses choose_prediction except [Journal.predictions_with, Journal.advice]
+
+// The game is only saved by the one function that looks for a newer save first.
+claim never uses Storage.set except [game.make, sound.toggle]
 
 view Page() {
   <div class="page dark">

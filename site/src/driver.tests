@@ -32,6 +32,11 @@ pub fn predict(tab: BrowserTab, wins: Int) {
   tab.click("Predict")
 }
 
+pub fn bribe(tab: BrowserTab, color: Str) {
+  tab.click("Bribe the cat")
+  tab.click(css(".panes > .tint-{color}"))
+}
+
 pub fn status(tab: BrowserTab) -> Text { tab.texts(css(".prompt")).join("") }
 
 // Returns the label of what `inner` selects in each of the siblings that `items` selects.
@@ -82,4 +87,9 @@ pub fn after_deals(seed: u32, count: Int, skill: Skill = :attentive) -> Journal 
   }
 
   journal
+}
+
+// Returns the sample game, so many moves into its first deal.
+pub fn sample_after(move_count: Size) -> Journal {
+  Journal { seed: 3, moves: after_deals(3, 1).moves[..move_count] }
 }

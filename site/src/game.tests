@@ -1,7 +1,8 @@
 import json
-import test_tabs { open_blank_tab, open_tab, wait }
+import test_tabs { BrowserTab, open_blank_tab, open_tab, wait }
 import ./driver {
-  after_deals, held, open_game, open_sample, play_rounds, saved_game, status, wait_for_turn,
+  after_deals, held, open_game, open_sample, play_rounds, sample_after, saved_game, status,
+  wait_for_turn,
 }
 
 with test_tabs
@@ -58,4 +59,48 @@ test "a tab that still shows a finished afternoon doesn't erase the next one" {
   tab.store(:local, "afternoon", json.encode(next), is_heard: false)
   tab.click("Play another afternoon")
   expect saved_game(tab) == next
+}
+
+type WayToSave = predict | bribe | play | rival | next_deal | play_another | start_over
+
+// Returns a game in which the page can save that way.
+fn ready_for(way: WayToSave) -> Journal {
+  match way {
+    :predict | :bribe | :start_over => sample_after(0)
+    :play => sample_after(1)
+    :rival => sample_after(2)
+    :next_deal => after_deals(3, 1)
+    :play_another => after_deals(3, 4)
+  }
+}
+
+fn save_by(tab: BrowserTab, way: WayToSave) {
+  match way {
+    :predict => driver.predict(tab, 2)
+    :bribe => driver.bribe(tab, "red")
+    :play => tab.click("Gold 2, red ink")
+    :rival => wait(1s)
+    :next_deal => tab.click("Next deal")
+    :play_another => tab.click("Play another afternoon")
+    :start_over => {
+      tab.click("New afternoon")
+      tab.click("Deal the cards")
+    }
+  }
+}
+
+test "a tab only saves over the game that it shows, and otherwise catches up" (
+  way: WayToSave,
+  is_stale: Bool,
+) {
+  (shown, newer) = (ready_for(way), after_deals(3, 2))
+  tab = open_game(shown)
+  if is_stale {
+    tab.store(:local, "afternoon", json.encode(newer), is_heard: false)
+  }
+
+  save_by(tab, way)
+  expect saved_game(tab) != shown
+  expect (saved_game(tab) == newer) == is_stale
+  expect tab.is_visible("3:00 pm · Deal 2 of 4") == is_stale
 }

@@ -1,12 +1,7 @@
-import test_tabs { BrowserTab, css, open_tab }
-import ../driver { held, open_sample, play_rounds, playable, predict, status, table_rows }
+import test_tabs { css, open_tab }
+import ../driver { bribe, held, open_sample, play_rounds, playable, predict, status, table_rows }
 
 with test_tabs
-
-fn bribe(tab: BrowserTab, color: Str) {
-  tab.click("Bribe the cat")
-  tab.click(css(".panes > .tint-{color}"))
-}
 
 test "the cat's shade shows a hand in plain ink, and goes into the schedule" {
   tab = open_sample()
