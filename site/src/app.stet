@@ -30,7 +30,7 @@ claim never uses choose_card except [Journal.automatic_move, Journal.advice]
 claim never uses choose_prediction except [Journal.predictions_with, Journal.advice]
 
 // The game is only saved by the one function that looks for a newer save first.
-claim never uses Storage.set except [game.make, sound.toggle]
+claim never uses Storage.set except [game.save, sound.toggle]
 
 view Page() {
   <div class="page dark">

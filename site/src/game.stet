@@ -23,10 +23,20 @@ pub live deal_key = (@journal.seed, @afternoon.deal_number())
 
 fn random_seed() -> u32 { u32(Random.below(u32.max_value())) }
 
-// A move is dropped if another tab has moved first, since it was chosen for another position.
-fn make(move: Move) {
+// If another tab has saved something that this one missed, this shows that game and returns false,
+// since `next` was chosen without seeing it.
+fn save(next: Journal) -> Bool {
   seen = @journal
-  _ = @saved.change(newest => newest == seen and newest.record(move))
+  @saved.change(newest => {
+    is_current = newest == seen
+    if is_current { newest = next }
+    is_current
+  })
+}
+
+fn make(move: Move) {
+  var next = copy @journal
+  if next.record(move) { _ = save(next) }
 }
 
 pub fn predict(wins: Size) { make(@journal.predictions_with(wins)) }
@@ -37,7 +47,8 @@ pub fn bribe(pane: Pane) { make(:bribe(pane)) }
 
 pub fn deal_again() { make(:next_deal) }
 
-pub fn start(skill: Skill) { @saved.set(Journal { seed: random_seed(), skill }) }
+// Returns false, and keeps the saved game, if that isn't the one that was on the page.
+pub fn start(skill: Skill) -> Bool { save(Journal { seed: random_seed(), skill }) }
 
 task move_rivals {
   restart on @journal

@@ -89,10 +89,9 @@ fn save_by(tab: BrowserTab, way: WayToSave) {
   }
 }
 
-test "a tab only saves over the game that it shows, and otherwise catches up" (
-  way: WayToSave,
-  is_stale: Bool,
-) {
+test "a tab only saves over the game that it shows, and otherwise catches up" {
+  way = WayToSave.all[each(0..WayToSave.all.size)]
+  is_stale = each(false, true)
   (shown, newer) = (ready_for(way), after_deals(3, 2))
   tab = open_game(shown)
   if is_stale {

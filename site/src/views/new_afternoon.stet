@@ -12,9 +12,9 @@ table describe(skill: Skill) -> Str {
 pub view NewAfternoon(on.close) {
   var chosen = game.journal.skill
 
+  // If a newer game turns up, the dialog stays open to warn of losing it.
   fn begin() {
-    game.start(@chosen)
-    on.close()
+    if game.start(@chosen) { on.close() }
   }
 
   <dialog.Dialog aria-label="Choose your rivals" on.close={on.close()}>

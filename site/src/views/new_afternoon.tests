@@ -1,3 +1,4 @@
+import json
 import test_tabs { css }
 import ../driver { after_deals, open_game, play_rounds, predict, saved_game }
 import ../journal { Journal }
@@ -28,4 +29,14 @@ test "a choice that's canceled is forgotten" {
   expect saved_game(tab) == Journal { seed: 3, skill: :drowsy }
   tab.click("New afternoon")
   expect tab.texts(css(".segmented [aria-pressed=true]")) == ["Drowsy"]
+}
+
+test "a stale tab warns of the afternoon that it missed, and can then start over" {
+  tab = open_game(Journal { seed: 3 })
+  tab.store(:local, "afternoon", json.encode(after_deals(3, 1)), is_heard: false)
+  tab.click("New afternoon")
+  tab.click("Deal the cards")
+  expect tab.is_visible("This ends the afternoon that you’re playing.")
+  tab.click("Deal the cards")
+  expect saved_game(tab).moves == [] and not tab.is_visible("Deal the cards")
 }

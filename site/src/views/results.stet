@@ -33,7 +33,7 @@ pub view FinalResult() {
         <Standing seat={seat} points={words.number(game.totals[seat])} is_lit={@winners.has(seat)}/>
       }
     </ul>
-    <button class="primary" on.click={game.start(game.journal.skill)}>
+    <button class="primary" on.click={_ = game.start(game.journal.skill)}>
       "Play another afternoon"
     </button>
   </section>
