@@ -103,3 +103,10 @@ test "a tab only saves over the game that it shows, and otherwise catches up" {
   expect (saved_game(tab) == newer) == is_stale
   expect tab.is_visible("3:00 pm · Deal 2 of 4") == is_stale
 }
+
+test "a first visitor's hand is still there after a reload" {
+  tab = open_tab("/")
+  dealt = held(tab)
+  tab.reload()
+  expect held(tab) == dealt
+}
