@@ -2,7 +2,7 @@ import json
 import test_tabs { BrowserTab, open_blank_tab, open_tab, wait }
 import ./driver {
   after_deals, held, open_game, open_sample, play_rounds, sample_after, saved_game, status,
-  wait_for_turn,
+  table_rows, wait_for_turn,
 }
 
 with test_tabs
@@ -109,4 +109,44 @@ test "a first visitor's hand is still there after a reload" {
   dealt = held(tab)
   tab.reload()
   expect held(tab) == dealt
+}
+
+// The game that this tab shows is also in another tab, and in this one after a reload.
+fn expect_kept(tab: BrowserTab) {
+  shown = game_on(tab)
+  expect game_on(open_tab("/")) == shown
+  tab.reload()
+  expect game_on(tab) == shown
+}
+
+fn game_on(tab: BrowserTab) -> List<Text> {
+  held(tab) + table_rows(tab, ".schedule") + table_rows(tab, ".scores") + [status(tab)]
+}
+
+test "whatever game a move leads to is the saved one" {
+  way = WayToSave.all[each(0..WayToSave.all.size)]
+  tab = open_game(ready_for(way))
+  save_by(tab, way)
+  expect_kept(tab)
+}
+
+test "whatever game the page deals by itself is the saved one, and has new cards" {
+  tab = open_tab("/")
+  for _ in 0..each(0, 1, 2) {
+    was = held(tab)
+    driver.predict(tab, 2)
+    tab.store(:local, "afternoon", none)
+    expect held(tab) != was
+  }
+
+  expect_kept(tab)
+}
+
+// A newer version of the page may have written it.
+test "a save that can't be read is left alone until the player moves" {
+  tab = open_sample()
+  tab.store(:local, "afternoon", "not a game")
+  tab.reload()
+  wait(1m)
+  expect tab.stored(:local, "afternoon") == "not a game"
 }
