@@ -7,9 +7,10 @@ import ./rules/cards { Card }
 import ./rules/glass { Pane }
 import ./rules/seats { you }
 
-var first_journal = Journal { seed: random_seed() }
+// The page shows this while nothing that can be read is saved.
+var stand_in = Journal { seed: random_seed() }
 
-live saved = storage.slot("afternoon", @first_journal)
+live saved = storage.slot("afternoon", @stand_in)
 pub live journal = @saved.value
 pub live afternoon = @journal.replay()
 pub live deal = @afternoon.deal
@@ -49,6 +50,13 @@ pub fn deal_again() { make(:next_deal) }
 
 // Returns false, and keeps the saved game, if that isn't the one that was on the page.
 pub fn start(skill: Skill) -> Bool { save(Journal { seed: random_seed(), skill }) }
+
+// A save that can't be read may be a newer version's, so only the player can replace it.
+task deal_first_afternoon {
+  run while @saved.found is none and not @saved.is_unreadable
+
+  _ = start(@journal.skill)
+}
 
 task move_rivals {
   restart on @journal

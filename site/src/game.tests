@@ -36,6 +36,15 @@ test "the game goes on when nothing can be saved" {
   expect status(tab) == "You must follow blue. Barnaby’s 5 is winning."
 }
 
+test "a first visitor can play when nothing can be saved" {
+  tab = open_blank_tab()
+  tab.set_storage_full(true)
+  tab.visit("/")
+  driver.predict(tab, 2)
+  play_rounds(tab, 2)
+  expect held(tab).size == 3
+}
+
 test "a save that can't be read gives a new game" {
   tab = open_blank_tab()
   tab.store(:local, "afternoon", "not a game")
