@@ -72,13 +72,16 @@ pub fn table_rows(tab: BrowserTab, table: Str) -> List<Text> {
   })
 }
 
-// Plays on without the page, as the player does in the sample, until so many deals are scored.
 pub fn after_deals(seed: u32, count: Int, skill: Skill = :attentive) -> Journal {
-  var journal = Journal { seed, skill }
+  played_on(Journal { seed, skill }, count)
+}
+
+// Plays on without the page, as the player does in the sample, until so many deals are scored.
+pub fn played_on(take journal: Journal, count: Int, predicted: Size = 2) -> Journal {
   while journal.replay().results().size < count {
     deal = journal.replay().deal
     move = journal.automatic_move() else match deal.stage() {
-      :predicting => journal.predictions_with(2)
+      :predicting => journal.predictions_with(predicted)
       :playing(seat) => :play(seat, deal.choices(seat)[0])
       else => :next_deal
     }

@@ -1,6 +1,7 @@
 import test_tabs { css }
-import ../driver { open_game }
+import ../driver { after_deals, open_game, played_on }
 import ../journal { Journal }
+import ../rules/seats { you }
 
 with test_tabs
 
@@ -8,4 +9,29 @@ test "after a bribe, a true prediction is said to gain 3 points less" {
   tab = open_game(Journal { seed: 3, moves: [:bribe(:ruby)] })
   tab.click("3")
   expect tab.has_text(css(".stakes"), "Gain 17 if you’re right")
+}
+
+// The first number is the gain, the second is the loss for each miss, and any others are lost once.
+fn promised_points(promise: Str, off_by: Int) -> Int {
+  numbers = promise.split(' ').list().filter_map(word => word.to_int())
+  if off_by == 0 { numbers[0] } else { -numbers[1] * off_by - numbers[2..].sum() }
+}
+
+test "a deal changes the player's total by just what the page promised" {
+  var begun = after_deals(3, each(0, 3), skill: :drowsy)
+  _ = begun.record(:next_deal)
+  if each(false, true) { expect begun.record(:bribe(:ruby)) }
+  before = begun.replay()
+  tab = open_game(begun)
+  var was_ever_right = false
+  for predicted in 0..=before.deal.board.rounds {
+    tab.click(css(".numbers button", text: "{predicted}"))
+    after = played_on(begun, before.deal_number() + 1, predicted: predicted).replay()
+    off_by = (after.deal.board.wins(you) - predicted).abs()
+    expect after.totals()[you] - before.totals()[you]
+      == promised_points(tab.texts(css(".stakes"))[0], off_by)
+    if off_by == 0 { was_ever_right = true }
+  }
+
+  expect was_ever_right
 }
