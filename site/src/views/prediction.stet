@@ -1,6 +1,6 @@
 // Asks how many rounds the player will win.
 import ../game
-import ../rules/scoring { Outcome, Wins, penalty_per_miss }
+import ../rules/scoring { Outcome, Wins, bribe_cost, penalty_per_miss }
 
 pub view Prediction() {
   var chosen: Wins? = none
@@ -31,6 +31,8 @@ pub view Prediction() {
 
 fn stakes(chosen: Wins?) -> Text {
   wins = chosen else return "Only an exact prediction gains points."
-  points = Outcome { predicted: wins, won: wins, bribed: false }.points()
-  "Gain {points} if you’re right, or lose {penalty_per_miss} for each win you’re off."
+  bribed = game.board.schedule.nap is not none
+  points = Outcome { predicted: wins, won: wins, bribed }.points()
+  cost = if bribed { " and {bribe_cost} for the cat" } else { "" }
+  "Gain {points} if you’re right, or lose {penalty_per_miss} for each win you’re off{cost}."
 }
