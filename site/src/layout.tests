@@ -1,5 +1,9 @@
-import test_tabs { css }
-import ./driver { after_deals, open_game, open_sample }
+import json
+import test_tabs { BrowserTab, css }
+import ./driver { after_deals, open_game, open_sample, played_on }
+import ./journal { Journal }
+import ./rules/glass { Pane }
+import ./rules/seats { all_seats }
 
 with test_tabs
 
@@ -14,4 +18,73 @@ test "on a small phone, the final standings and the table of inks are whole" {
   tab = open_game(after_deals(3, 4))
   tab.resize(320, 568)
   expect not tab.overflows_horizontally(css(".panel, .glass-table td"))
+}
+
+// Returns each stage of a deal with the cat in each of his places, and the end of an afternoon.
+fn scenes() -> List<Journal> {
+  bribed = Pane.all.map(pane => Journal { seed: 3, moves: [:bribe(pane)] })
+  var games: List<Journal> = [after_deals(3, 4)]
+  for opening in bribed + [Journal { seed: 3 }] {
+    scored = played_on(opening, 1)
+    (predicting, leading, gathering) = (0, 1, 5)
+    for ahead in [predicting, leading, gathering] {
+      games.push(Journal { ..opening, moves: scored.moves[..opening.moves.size + ahead] })
+    }
+
+    games.push(scored)
+  }
+
+  games
+}
+
+fn shown(tab: BrowserTab, parts: [Text]) -> List<Text> {
+  parts.filter(part => tab.is_visible(css(part)))
+}
+
+fn cut_off(tab: BrowserTab) -> List<Text> {
+  shown(tab, ["html", "th", "td", ".panel", ".hint p"])
+    .filter(part => tab.overflows_horizontally(css(part)))
+}
+
+fn collisions(tab: BrowserTab) -> List<Text> {
+  parts =
+    shown(tab, [".hint", ".plaque > *", ".on-floor span", ".panel", ".played .rank", ".remark"])
+  boxes = parts.map(part => tab.bounding_boxes(css(part)))
+  var found = List<Text>()
+  for a in 0..parts.size {
+    for b in 0..a {
+      if boxes[a].any(box => boxes[b].any(other => box.overlaps(other))) {
+        found.push("{parts[a]} and {parts[b]}")
+      }
+    }
+  }
+
+  found
+}
+
+// The cat may lie behind words. Pointing at them fails the test if he's in front.
+fn expect_cat_behind(tab: BrowserTab) {
+  cat = tab.bounding_box(css(".napping, .sitting"))
+  for part in shown(tab, all_seats.map(seat => ".seat-{seat} .plaque") + [".hint", ".panel"]) {
+    box = tab.bounding_box(css(part))
+    if not box.overlaps(cat) { continue }
+    x = (max(box.x, cat.x) + min(box.x + box.width, cat.x + cat.width)) / 2.0
+    y = (max(box.y, cat.y) + min(box.y + box.height, cat.y + cat.height)) / 2.0
+    tab.point_at(css(part), x - box.x, y - box.y)
+  }
+}
+
+test "nothing that has to be read is covered or cut off, on a phone, a tablet or a laptop" {
+  set_time_limit(2m)
+  (width, height) = each((320, 568), (360, 740), (800, 1100), (1000, 640), (1280, 680))
+  tab = open_sample()
+  tab.set_reduced_motion(true)
+  tab.resize(width, height)
+  for game in scenes() {
+    tab.store(:local, "afternoon", json.encode(game))
+    if tab.is_visible("Hint") { tab.press_in("Hint", "enter") }
+    if tab.is_visible("Predict") { tab.click(css(".numbers button", text: "3")) }
+    expect cut_off(tab) + collisions(tab) == []
+    expect_cat_behind(tab)
+  }
 }
