@@ -54,14 +54,19 @@ dialog, .toast { border-color: var(--rule); background: var(--wall); color: var(
 
 .panel h2 { margin: 0; font-size: 1.15rem; line-height: 1.2 }
 
+@container (max-width: 42rem) {
+  .panel { gap: 0.35rem; padding: 0.6rem 0.7rem }
+  .panel h2 { font-size: 1.05rem }
+}
+
 /* The tables beside the room are set tightly, so that they all fit on a laptop's screen. */
-.sheet { min-width: 0; padding: 0.55rem 0.6rem; border: 1px solid var(--rule); border-radius: 1rem; background: var(--wall) }
+.sheet { container-type: inline-size; min-width: 0; padding: 0.55rem 0.6rem; border: 1px solid var(--rule); border-radius: 1rem; background: var(--wall) }
 .sheet h2 { display: flex; justify-content: space-between; align-items: baseline; margin: 0 0.25rem 0.15rem; color: var(--brass); font-size: 1.05rem; font-weight: 400; font-style: italic; line-height: 1.3 }
 .sheet h2 small { color: var(--muted-foreground); font-size: 0.8rem }
 .sheet > div { border: 0; background: none; box-shadow: none }
-.sheet table { width: 100%; table-layout: fixed; font-size: 0.88rem; line-height: 1.35 }
+.sheet table { width: 100%; table-layout: fixed; font-size: min(0.88rem, 3.85cqw); line-height: 1.35 }
 .sheet :is(th, td) { height: auto; padding: clamp(0.1rem, 1.5vh - 0.52rem, 0.45rem) 0.2rem; border: 0; background: none; box-shadow: none }
-.sheet th { font-size: 0.82rem }
-.schedule th:first-child { width: 3rem }
+.sheet th { font-size: 0.93em }
+.schedule th:first-child { width: 3.6em }
 .sheet tr { --row-background: transparent; height: auto; background: none }
 .sheet tr:has(.now) { border-radius: 0.4rem; background: #ffffff12; box-shadow: inset 0 0 0 1px #e9c27a66 }

@@ -47,8 +47,7 @@ fn cut_off(tab: BrowserTab) -> List<Text> {
 }
 
 fn collisions(tab: BrowserTab) -> List<Text> {
-  parts =
-    shown(tab, [".hint", ".plaque > *", ".on-floor span", ".panel", ".played .rank", ".remark"])
+  parts = shown(tab, [".hint", ".plaque > *", ".on-floor span", ".panel", ".played li", ".remark"])
   boxes = parts.map(part => tab.bounding_boxes(css(part)))
   var found = List<Text>()
   for a in 0..parts.size {
@@ -76,7 +75,7 @@ fn expect_cat_behind(tab: BrowserTab) {
 
 test "nothing that has to be read is covered or cut off, on a phone, a tablet or a laptop" {
   set_time_limit(2m)
-  (width, height) = each((320, 568), (360, 740), (800, 1100), (1000, 640), (1280, 680))
+  (width, height) = each((320, 568), (360, 740), (700, 1000), (800, 1100), (1000, 640), (1280, 680))
   tab = open_sample()
   tab.set_reduced_motion(true)
   tab.resize(width, height)

@@ -4,6 +4,10 @@
 .on-floor:enabled:hover { scale: 1.06 }
 .on-floor:disabled { filter: brightness(0.6) }
 
+@container (max-width: 22rem) {
+  .on-floor span { padding-inline: 0.3rem; font-size: 4cqw }
+}
+
 .napping { position: absolute; width: clamp(4rem, 15cqw, 11rem); translate: -50% -50%; transition: left 1.2s ease-in-out, top 1.2s ease-in-out; animation: settle 1s }
 .over-0 { left: 27%; top: 89% }
 .over-1 { left: 15%; top: 23% }

@@ -1,7 +1,7 @@
 .result { animation: appear 0.9s }
 .result h2 { font-size: 1.35rem }
 ul { display: flex; gap: 0.6rem; margin: 0.2rem 0; padding: 0; list-style: none }
-li { display: grid; justify-items: center; width: 4.2rem; color: var(--muted-foreground); line-height: 1.2 }
+li { display: grid; justify-items: center; width: min(4.2rem, 19cqw); color: var(--muted-foreground); line-height: 1.2 }
 b { font-size: 1.4rem }
 .medallion { display: grid; width: 3.4rem; margin-bottom: 0.2rem; overflow: hidden; border: 2px solid var(--rule); border-radius: 50%; background: #6c6478 }
 .lit { color: var(--brass) }

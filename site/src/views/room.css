@@ -8,7 +8,7 @@
 
 .player {
   position: absolute;
-  left: calc(50% + var(--x) * min(39%, 50% - 3.1rem));
+  left: calc(50% + var(--x) * min(39%, 50% - 2.7rem));
   top: calc(50% + var(--y) * min(41%, 50% - 2.2rem));
   translate: -50% -50%;
   display: flex;

@@ -17,9 +17,10 @@ pub view Room() {
   <section class="room" aria-label="The card table" tabindex="-1">
     <Sunlight key={game.deal_key} schedule={game.board.schedule} round={game.board.round()}/>
     <Sunbeams hour={game.afternoon.deal_number() + 1}/>
+    // The cat is drawn first, so that he lies behind whatever has to be read.
+    <Cat/>
     for seat in all_seats { <Player seat={seat}/> }
     <Hint key={(game.journal.seed, game.journal.moves.size)}/>
-    <Cat/>
     <LastTrick/>
     <PlayedCards/>
     <div class="center">
