@@ -32,6 +32,11 @@ claim never uses choose_prediction except [Journal.predictions_with, Journal.adv
 // The game is only saved by the one function that looks for a newer save first.
 claim never uses Storage.set except [game.save, sound.toggle]
 
+// What's saved is a new game, or one that has just accepted a move.
+claim before game.save(next) {
+  next.moves.is_empty() or any Journal.record(journal, _) returned true { journal == next }
+}
+
 view Page() {
   <div class="page dark">
     <Masthead/>

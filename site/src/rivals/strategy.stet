@@ -43,8 +43,8 @@ pub fn choose_prediction(known: Knowledge, skill: Skill, edit rng: random.Rng) -
 pub fn choose_card(known: Knowledge, skill: Skill, edit rng: random.Rng) -> Card {
   claim playable(known.hand, known.board.light_on(known.seat), known.board.led()).has(result)
   claim before Knowledge.guesses(guesser, count, _) { guesser == known and count == skill.guesses }
-  claim before points_at_end(board, _, _, scorer) {
-    board.schedule == known.board.schedule and scorer == known.seat
+  claim before points_at_end(board, _, targets, scorer) {
+    board.schedule == known.board.schedule and scorer == known.seat and targets == known.predictions
   }
 
   choices = playable(known.hand, known.board.light_on(known.seat), known.board.led())
@@ -85,6 +85,13 @@ fn points_at_end(
   targets: [Size],
   scorer: Seat,
 ) -> Int {
+  // Each imagined card is chosen for the seat whose turn it is, under the schedule that was given.
+  claim before Board.lay(now, laid) {
+    now.schedule == old board.schedule and any rule_of_thumb(asked, player, _, _) returned chosen {
+      asked == now and now.turn() == player and chosen == laid
+    }
+  }
+
   loop {
     if board.is_full() { board.gather() }
     seat = board.turn() else break
@@ -98,6 +105,8 @@ fn points_at_end(
 
 // Play your highest card that does what you want, or your lowest if none does.
 fn rule_of_thumb(board: Board, seat: Seat, hand: [Card], wants_win: Bool) -> Card {
+  claim playable(hand, board.light_on(seat), board.led()).has(result)
+
   light = board.light_on(seat)
   choices = playable(hand, light, board.led()).sorted_by(card => card.rank)
   (lowest, highest) = (choices[0], choices[choices.size - 1])

@@ -44,6 +44,9 @@ pub fn Afternoon.new(seed: Int) -> Afternoon {
 
 // The seed decides every deal, and each seat leads one of them.
 fn fresh_deal(seed: Int, number: DealNumber) -> Deal {
+  // The later streams are the rivals' luck, which would give the cards away if it shuffled them.
+  claim before random.stream(_, index) { index < deal_count }
+
   var rng = random.stream(seed, number)
   size = first_hand_size + number
   board = Board(size, number, rng.below(seat_count))

@@ -4,7 +4,7 @@ import ./board { Board }
 import ./cards { Card }
 import ./glass { Pane }
 import ./seats { Seat, seat_count, you }
-import ./trick { follows, holds, playable, winning_position }
+import ./trick { best_play, follows, holds, playable, winning_position }
 
 pub type Deal {
   pub readonly board: Board,
@@ -116,6 +116,8 @@ pub fn Deal.gather(edit self) -> Bool {
       and @board.wins(@board.leader) == (old @board).wins(@board.leader) + 1
   }
 
+  // The page announces the winner beforehand, from best_play.
+  claim if result { best_play(old @board.plays)?.seat == @board.leader }
   claim if not result { identical(self, old self) }
 
   if not @board.is_full() { return false }
