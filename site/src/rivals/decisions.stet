@@ -4,7 +4,7 @@ import random
 import ../rules/afternoon { Move }
 import ../rules/cards { Card }
 import ../rules/deal { Deal }
-import ../rules/seats { seat_count, you }
+import ../rules/seats { Seat, seat_count, you }
 import ./knowledge { Knowledge }
 import ./strategy { Skill, choose_card, choose_prediction }
 
@@ -17,16 +17,18 @@ pub fn predictions(deal: Deal, yours: Size, skill: Skill, luck: random.Rng) -> L
     }
   }
 
-  // Nothing is mixed into the luck on its way from one rival to the next.
-  claim before choose_prediction(_, _, given) {
-    given == luck or any choose_prediction(_, _, left_over) returned _ { given == left_over }
-  }
+  // Nothing is mixed into the luck, not even how much of it another rival used.
+  claim before choose_prediction(_, _, given) { given == luck }
 
-  var rng = copy luck
-  left = choose_prediction(Knowledge(deal, 1), skill, edit rng)
-  across = choose_prediction(Knowledge(deal, 2), skill, edit rng)
-  right = choose_prediction(Knowledge(deal, 3), skill, edit rng)
+  left = prediction_of(Knowledge(deal, 1), skill, luck)
+  across = prediction_of(Knowledge(deal, 2), skill, luck)
+  right = prediction_of(Knowledge(deal, 3), skill, luck)
   [yours, left, across, right]
+}
+
+fn prediction_of(known: Knowledge, skill: Skill, luck: random.Rng) -> Size {
+  var rng = copy luck
+  choose_prediction(known, skill, edit rng)
 }
 
 // Returns what happens next by itself, or none if the game is waiting for the player.
@@ -81,20 +83,22 @@ pub proof fn cards_ignore_other_hands(a: Deal, b: Deal, skill: Skill, luck: rand
   claim automatic_move(a, skill, luck) == automatic_move(b, skill, luck)
 }
 
-// Whatever the player holds and predicts, the rivals predict the same.
-// - They draw on one generator in turn. It's only tested that this tells them nothing of each
-//   other.
-pub proof fn predictions_ignore_the_player(
+// However the other three hands are changed, and whatever the player predicts, a rival predicts the
+// same.
+pub proof fn predictions_ignore_other_hands(
   a: Deal,
   b: Deal,
+  seat: Seat,
   in_a: Size,
   in_b: Size,
   skill: Skill,
   luck: random.Rng,
 ) {
   require a.board == b.board and a.predictions == b.predictions
-  require every seat in 1..seat_count { a.hands[seat] == b.hands[seat] }
-  claim predictions(a, in_a, skill, luck)[1..] == predictions(b, in_b, skill, luck)[1..]
+  require seat != you and a.hands[seat] == b.hands[seat]
+  claim if predictions(a, in_a, skill, luck) returns first {
+    if predictions(b, in_b, skill, luck) returns second { first[seat] == second[seat] }
+  }
 }
 
 // A hint gives away nothing about the rivals' hands.

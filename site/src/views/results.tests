@@ -33,21 +33,21 @@ test "the afternoon ends with the standings, and another can be started" {
   play_rounds(tab, 8)
   expect table_rows(tab, ".scores") == [
     "1 o’clock −4 0/2 +5 0/0 +15 2/2 −2 3/2",
-    "2 o’clock −4 0/2 −2 3/2 +10 1/1 +15 2/2",
-    "3 o’clock −2 1/2 −2 2/3 +15 2/2 +15 2/2",
+    "2 o’clock −4 0/2 −2 1/2 −2 1/0 −4 4/2",
+    "3 o’clock −4 0/2 −2 2/3 +15 2/2 +20 3/3",
     "4 o’clock −6 5/2 +5 0/0 −6 0/3 +20 3/3",
-    "Total −16 6 34 48",
+    "Total −18 6 22 34",
   ]
-  expect tab.texts(css(".result li")) == ["Wren 48", "Barnaby 34", "Odile 6", "You −16"]
-  expect tab.texts(css(".result .lit")) == ["Wren 48"]
+  expect tab.texts(css(".result li")) == ["Wren 34", "Barnaby 22", "Odile 6", "You −18"]
+  expect tab.texts(css(".result .lit")) == ["Wren 34"]
   expect tab.texts(css(".result h2")) == ["Wren wins the afternoon"]
   tab.click("Play another afternoon")
   expect table_rows(tab, ".scores")[4] == "Total 0 0 0 0" and held(tab).size == 5
 }
 
 test "a later deal's result is its own, and lights up those who were right" {
-  tab = open_game(after_deals(3, 2))
-  expect tab.texts(css(".result .lit")) == ["Barnaby +10", "Wren +15"]
+  tab = open_game(after_deals(3, 3))
+  expect tab.texts(css(".result .lit")) == ["Barnaby +15", "Wren +20"]
 }
 
 test "another afternoon has new cards, and rivals as sharp as before" {
