@@ -1,3 +1,4 @@
+import ./rules/glass { Pane }
 import ./rules/seats { you }
 
 const saved_afternoon: [u8] = embed "saved_afternoon.json"
@@ -48,6 +49,29 @@ test "the rivals' predictions take account of a bribe" {
     Journal { seed, moves: [:bribe(:ruby)] }.predictions_with(0)
       != Journal { seed, moves: [:gather] }.predictions_with(0)
   })
+}
+
+test "the rivals and the hint think their way through a whole afternoon, whatever the cat does" (
+  seed: u32,
+) {
+  var journal = Journal { seed, skill: :drowsy }, rng = random.new(seed)
+  while not journal.replay().is_over() {
+    if rng.chance(0.2) { _ = journal.record(:bribe(Pane.all[rng.below(4)])) }
+    deal = journal.replay().deal
+
+    // A hint is slow, so it's only asked for now and then.
+    if rng.chance(0.03) {
+      expect (journal.advice() is not none) == deal.waits_for_you()
+    }
+
+    move = journal.automatic_move() else match deal.stage() {
+      :predicting => journal.predictions_with(rng.between(0, deal.board.rounds))
+      :playing(_) => :play(you, deal.choices(you)[rng.below(deal.choices(you).size)])
+      else => :next_deal
+    }
+
+    expect journal.record(move)
+  }
 }
 
 // If this fails, so will the games that people have saved, since they hold a seed and no hands.
