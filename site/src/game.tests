@@ -159,3 +159,11 @@ test "a save that can't be read is left alone until the player moves" {
   wait(1m)
   expect tab.stored(:local, "afternoon") == "not a game"
 }
+
+test "a save that can't be read is set aside by a move, or by starting over" {
+  tab = open_sample()
+  tab.store(:local, "afternoon", "not a game")
+  save_by(tab, each(WayToSave.predict, WayToSave.start_over))
+  expect tab.stored(:local, "afternoon.unread") == "not a game"
+  expect_kept(tab)
+}
