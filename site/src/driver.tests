@@ -4,9 +4,11 @@ import test_tabs { BrowserTab, becomes_true, css, open_blank_tab }
 import ./journal { Journal }
 import ./rivals/strategy { Skill }
 
-pub fn open_game(journal: Journal) -> BrowserTab {
+pub fn open_game(journal: Journal) -> BrowserTab { open_save(json.encode(journal)) }
+
+pub fn open_save(text: Str) -> BrowserTab {
   tab = open_blank_tab()
-  tab.store(:local, "afternoon", json.encode(journal))
+  tab.store(:local, "afternoon", text)
   tab.visit("/")
   tab
 }
