@@ -1,6 +1,11 @@
 import json
+import random
 import test_tabs { BrowserTab, css, open_tab, role, wait }
-import ./driver { after_deals, held, labels, open_game, open_save, predict, saved_game, status }
+import ./driver {
+  after_deals, held, labels, open_game, open_save, predict, sample_after, saved_game, status,
+}
+import ./journal { Journal }
+import ./rules/afternoon { Move }
 
 with test_tabs
 
@@ -65,4 +70,103 @@ test "a first visit or a sound save has no notice, and sets nothing aside" {
   predict(tab, 2)
   wait(1m)
   expect notices(tab) == [] and tab.stored_keys(:local) == ["afternoon"]
+}
+
+type Mishap = lost | doubled | swapped | replaced
+
+fn after_mishap(take journal: Journal, mishap: Mishap, edit rng: random.Rng) -> Journal {
+  (at, other) = (rng.below(journal.moves.size), rng.below(journal.moves.size))
+  match mishap {
+    :lost => _ = journal.moves.remove(at)
+    :doubled => journal.moves.insert(at, copy journal.moves[at])
+    :swapped => journal.moves.swap(at, other)
+    :replaced => journal.moves[at] = copy journal.moves[other]
+  }
+
+  journal
+}
+
+// Makes the moves one at a time, as the players would have, until one is refused.
+fn as_far_as_played(save: Journal) -> Journal {
+  var played = Journal { ..save, moves: [] }
+  for move in save.moves {
+    if not played.record(move) { break }
+  }
+
+  played
+}
+
+test "any save opens to an unbroken beginning of its moves, with a notice if that isn't all" {
+  set_time_limit(2m)
+  mishap = Mishap.all[each(0..Mishap.all.size)]
+  var rng = random.new(Int(mishap))
+  whole = driver.played_on(Journal { seed: 5, skill: :drowsy, moves: [:bribe(:amber)] }, 3)
+  tab = driver.open_sample()
+  for _ in 0..8 {
+    save = after_mishap(whole, mishap, edit rng)
+    played = as_far_as_played(save)
+    tab.store(:local, "afternoon", json.encode(played))
+    expected = tab.texts(css(".clock, .plaque, .played li, .hand, td"))
+    expect notices(tab) == []
+
+    // The page may find the save as it opens, or hear of it later.
+    tab.store(:local, "afternoon", json.encode(save))
+    if rng.chance(0.5) { tab.reload() }
+    expect tab.texts(css(".clock, .plaque, .played li, .hand, td")) == expected
+    if save != played {
+      expect notices(tab) == [partly_lost]
+      tab.click("Dismiss")
+    }
+
+    expect notices(tab) == []
+  }
+}
+
+// Returns a save that opens to this game, and has so many refused moves after it.
+fn with_refused(journal: Journal, count: Size) -> Text {
+  json.encode(Journal { ..journal, moves: journal.moves + List.filled(count, Move.predict([])) })
+}
+
+test "each new loss has a notice, though the last was dismissed, and the latest is set aside" {
+  tab = open_save(with_refused(sample_after(0), 1))
+  for text in [
+    with_refused(sample_after(0), 2), "not a game", "", with_refused(sample_after(0), 3),
+  ] {
+    tab.click("Dismiss")
+    tab.store(:local, "afternoon", text)
+    expect notices(tab) == [if text.starts_with("\{") { partly_lost } else { wholly_lost }]
+    predict(tab, 2)
+    expect set_aside(tab) == text
+  }
+}
+
+test "a tab that missed the damage tells of it at the next move, and doesn't lose the text" {
+  // The second of these opens to the very game that the tab shows.
+  text = each(with_refused(sample_after(1), 1), with_refused(sample_after(0), 1), "not a game")
+  tab = open_game(sample_after(0))
+  tab.store(:local, "afternoon", text, is_heard: false)
+  predict(tab, 2)
+  expect notices(tab) == [if text == "not a game" { wholly_lost } else { partly_lost }]
+  expect tab.stored(:local, "afternoon") == text or set_aside(tab) == text
+}
+
+test "two tabs that mend one save both say so, and set aside only the damaged text" {
+  text = save_without(2)
+  first = open_save(text)
+  second = open_tab("/")
+  wait(1m)
+  expect notices(first) == [partly_lost] and notices(second) == [partly_lost]
+  expect set_aside(first) == text and saved_game(first) == sample_after(7)
+}
+
+test "with no room to set a damaged save aside, it stays where it is, and the game goes on" {
+  text = save_without(2)
+  tab = open_save(text)
+  tab.set_storage_full(true)
+  driver.play_rounds(tab, 1)
+  expect status(tab) == "You must follow blue. Barnaby’s 5 is winning."
+  expect tab.stored(:local, "afternoon") == text
+  tab.set_storage_full(false)
+  tab.click("Blue 2, blue ink")
+  expect set_aside(tab) == text and saved_game(tab) == sample_after(14)
 }

@@ -167,3 +167,18 @@ test "a save that can't be read is set aside by a move, or by starting over" {
   expect tab.stored(:local, "afternoon.unread") == "not a game"
   expect_kept(tab)
 }
+
+test "every way to save sets a damaged text aside whole, and leaves a sound one" {
+  set_time_limit(2m)
+  way = WayToSave.all[each(0..WayToSave.all.size)]
+  var damaged = ready_for(way)
+  damaged.moves.push(:predict([]))
+
+  // The space would be lost if the text were read and written again.
+  text = " {json.encode(damaged)}"
+  tab = driver.open_save(text)
+  save_by(tab, way)
+  expect tab.stored(:local, "afternoon.unread") == text and tab.is_visible("Dismiss")
+  tab.reload()
+  expect not tab.is_visible("Dismiss")
+}
