@@ -5,6 +5,7 @@ import ./journal { Journal }
 import ./rivals/strategy { choose_card, choose_prediction }
 import ./rules/seats { you }
 import ./sound
+import ./views/damage_notice { DamageNotice }
 import ./views/glass_table { GlassTable }
 import ./views/hand { Hand }
 import ./views/masthead { Masthead }
@@ -41,6 +42,7 @@ view Page() {
   <div class="page dark">
     <Masthead/>
     <main>
+      <div><DamageNotice/></div>
       <Room/>
       <Hand/>
     </main>

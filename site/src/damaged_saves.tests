@@ -109,7 +109,8 @@ test "any save opens to an unbroken beginning of its moves, with a notice if tha
     expected = tab.texts(css(".clock, .plaque, .played li, .hand, td"))
     expect notices(tab) == []
 
-    // The page may find the save as it opens, or hear of it later.
+    // The page may find the save as it opens, or hear of it while it shows another game.
+    tab.store(:local, "afternoon", json.encode(Journal { seed: 3 }))
     tab.store(:local, "afternoon", json.encode(save))
     if rng.chance(0.5) { tab.reload() }
     expect tab.texts(css(".clock, .plaque, .played li, .hand, td")) == expected
@@ -128,26 +129,42 @@ fn with_refused(journal: Journal, count: Size) -> Text {
 }
 
 test "each new loss has a notice, though the last was dismissed, and the latest is set aside" {
-  tab = open_save(with_refused(sample_after(0), 1))
-  for text in [
-    with_refused(sample_after(0), 2), "not a game", "", with_refused(sample_after(0), 3),
-  ] {
+  tab = open_save("not a game")
+  for count in 1..=4 {
     tab.click("Dismiss")
+    text = with_refused(sample_after(0), count)
     tab.store(:local, "afternoon", text)
-    expect notices(tab) == [if text.starts_with("\{") { partly_lost } else { wholly_lost }]
-    predict(tab, 2)
-    expect set_aside(tab) == text
+    expect notices(tab) == [partly_lost]
+    if count > 1 {
+      predict(tab, 2)
+      expect set_aside(tab) == text and saved_game(tab) == sample_after(1)
+    }
   }
 }
 
 test "a tab that missed the damage tells of it at the next move, and doesn't lose the text" {
-  // The second of these opens to the very game that the tab shows.
-  text = each(with_refused(sample_after(1), 1), with_refused(sample_after(0), 1), "not a game")
+  // The first of these opens to the very game that the tab shows.
+  text = with_refused(sample_after(each(0, 1)), 1)
   tab = open_game(sample_after(0))
   tab.store(:local, "afternoon", text, is_heard: false)
   predict(tab, 2)
-  expect notices(tab) == [if text == "not a game" { wholly_lost } else { partly_lost }]
-  expect tab.stored(:local, "afternoon") == text or set_aside(tab) == text
+  expect notices(tab) == [partly_lost] and tab.stored(:local, "afternoon") == text
+}
+
+test "a tab whose save becomes unreadable loses nothing, and saves its game again" {
+  tab = open_game(sample_after(1))
+  tab.store(:local, "afternoon", "not a game", is_heard: each(true, false))
+  tab.click("Gold 2, red ink")
+  expect saved_game(tab) == sample_after(2) and set_aside(tab) == "not a game"
+  expect notices(tab) == []
+}
+
+test "a save that's cut short anywhere has a notice, and is set aside" {
+  whole = json.encode(sample_after(7))
+  text = whole.first_bytes(each(0, 1, whole.size / 2, whole.size - 1))
+  tab = open_save(text)
+  predict(tab, 2)
+  expect notices(tab) == [wholly_lost] and set_aside(tab) == text
 }
 
 test "two tabs that mend one save both say so, and set aside only the damaged text" {
@@ -169,4 +186,17 @@ test "with no room to set a damaged save aside, it stays where it is, and the ga
   tab.set_storage_full(false)
   tab.click("Blue 2, blue ink")
   expect set_aside(tab) == text and saved_game(tab) == sample_after(14)
+}
+
+test "a damaged save that's too large to copy isn't saved over, though the game would fit" {
+  set_time_limit(2m)
+  text = each(save_without(7), "not a game") + " ".repeat(3_000_000)
+  tab = open_save(text)
+
+  // Asking about layout moves the test to Chromium, whose storage holds about 5 MB.
+  expect not tab.overflows_horizontally(css("html"))
+  driver.bribe(tab, "green")
+  expect not tab.is_visible("Bribe the cat")
+  expect tab.has_text(role(:alert), "Your changes couldn't be saved on this device.")
+  expect tab.stored(:local, "afternoon") == text and set_aside(tab) is none
 }

@@ -10,6 +10,7 @@ import ./rules/rulebook
 
 pub data Journal is Json { seed: u32, skill: Skill = :attentive, moves: List<Move> = [] }
 
+// This passes over a move that the rules refuse, so a journal from storage has to be mended first.
 pub fn Journal.replay(self) -> Afternoon {
   claim result == replayed(@seed, @moves)
 
@@ -33,12 +34,41 @@ fn after_move(take afternoon: Afternoon, move: Move) -> Afternoon {
   afternoon
 }
 
+// The rules allow each of these moves, after all of those before it.
+spec fn is_unbroken(seed: u32, moves: [Move]) -> Bool {
+  every at in 0..moves.size { rulebook.allows(replayed(seed, moves[..at]), moves[at]) }
+}
+
+// Drops the first move that the rules refuse, and all after it.
+pub fn Journal.mended(self) -> Journal {
+  claim result.seed == @seed and result.skill == @skill
+  claim result.moves.size <= @moves.size and result.moves == @moves[..result.moves.size]
+  claim is_unbroken(@seed, result.moves)
+
+  // No good move is lost.
+  claim if @moves.get(result.moves.size) is some(next) { not rulebook.allows(result.replay(), next) }
+  claim (result == self) == is_unbroken(@seed, @moves)
+  claim never panics
+  claim terminates
+
+  var afternoon = Afternoon(@seed)
+  for at, move in @moves {
+    invariant afternoon == replayed(@seed, @moves[..at]) and is_unbroken(@seed, @moves[..at])
+    if not afternoon.apply(move) { return Journal { ..self, moves: @moves[..at] } }
+  }
+
+  self
+}
+
 // Returns false if the rules don't allow the move now.
 pub fn Journal.record(edit self, move: Move) -> Bool {
   claim result == rulebook.allows(old @replay(), move)
   claim @seed == old @seed and @skill == old @skill
   claim if result { @moves == old @moves + [move] } else { @moves == old @moves }
   claim if result { rulebook.leads_to(old @replay(), move, @replay()) }
+
+  // Playing on never damages a save.
+  claim if is_unbroken(@seed, old @moves) { is_unbroken(@seed, @moves) }
 
   var afternoon = @replay()
   if not afternoon.apply(move) { return false }
