@@ -98,3 +98,7 @@ pub fn played_on(take journal: Journal, count: Int, predicted: Size = 2) -> Jour
 pub fn sample_after(move_count: Size) -> Journal {
   Journal { seed: 3, moves: after_deals(3, 1).moves[..move_count] }
 }
+
+// Returns the player's first turn in a last deal. Wren has led blue 7, and they hold these inks and
+// ranks under Ruby: red2, red6, red7, green1, green4, blue4, blue7 and blue8.
+pub fn eight_cards() -> Journal { Journal { seed: 41, moves: after_deals(41, 4).moves[..98] } }

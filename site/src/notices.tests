@@ -1,5 +1,7 @@
-import test_tabs { BrowserTab, css }
-import ./driver { open_game, sample_after }
+import json
+import test_tabs { BrowserTab, css, open_tab }
+import ./driver { eight_cards, held, labels, open_game, playable, sample_after }
+import ./journal { Journal }
 
 with test_tabs
 
@@ -24,4 +26,97 @@ test "two refused cards give one notice, which goes when a card is played" {
   tab.click("Keep my sardine")
   tab.click("Blue 2, blue ink")
   expect refusals(tab) == []
+}
+
+fn color_of(label: Str) -> Text { label.cut(' ').0.lower_ascii() }
+
+test "all through a deal, the one notice is of the last card pressed and the color that's led" {
+  set_time_limit(2m)
+  tab = open_game(eight_cards())
+  var refused = 0
+  for _ in 0..8 {
+    driver.wait_for_turn(tab)
+    expect refusals(tab) == []
+    for card in held(tab).filter(label => tab.is_disabled(label)) {
+      tab.press_in(card, "enter")
+      led = color_of(labels(tab, ".played li", inner: "svg")[0])
+      expect refusals(tab)
+        == ["That card is {color_of(card)} in this light, and you must follow {led}."]
+      refused += 1
+    }
+
+    tab.click(playable(tab)[0])
+    expect refusals(tab) == []
+  }
+
+  expect refused > 8
+}
+
+type Change = card | bribe | new_afternoon | other_tab | damaged_save
+
+test "the notice of a refused card goes as soon as the game changes, however it does" {
+  tab = open_third_round()
+  tab.press_in("Gold 2, green ink", "enter")
+  expect refusals(tab) == [must_follow_blue]
+  match Change.all[each(0..Change.all.size)] {
+    :card => tab.click("Blue 2, blue ink")
+    :bribe => driver.bribe(tab, "red")
+    :new_afternoon => {
+      tab.click("New afternoon")
+      tab.click("Deal the cards")
+    }
+    :other_tab => open_tab("/").click("Blue 2, blue ink")
+    :damaged_save =>
+      tab.store(:local, "afternoon", json.encode(Journal { seed: 3, moves: [:gather] }))
+  }
+
+  expect refusals(tab) == []
+}
+
+// Returns the notices whose words lie over a card, or over a button of the game.
+fn in_the_way(tab: BrowserTab, notices: [Str]) -> List<Text> {
+  needed = tab.bounding_boxes(css(".hand li, .played li, .room button, nav button"))
+  var found = List<Text>()
+  for notice in notices {
+    boxes = tab.bounding_boxes(css("body *", text: notice))
+    expect not boxes.is_empty()
+    if boxes.any(box => needed.any(other => box.overlaps(other))) { found.push(notice) }
+  }
+
+  found
+}
+
+test "with every notice up at once, none covers a card or a button" {
+  set_time_limit(2m)
+  (width, height) = each((360, 640), (320, 568), (640, 360), (800, 1100), (1280, 680))
+  for game in [sample_after(13), eight_cards()] {
+    tab = open_game(Journal { ..game, moves: game.moves + [:gather] })
+    tab.set_reduced_motion(true)
+    tab.resize(width, height)
+    tab.set_storage_full(true)
+    tab.click("Sound")
+    tab.press_in(
+      held(tab).first_where(card => color_of(card) == "gold") else panic("both hold gold"),
+      "enter",
+    )
+    notices = [
+      must_follow_blue,
+      "Part of your saved afternoon was damaged, so it goes on from the last good move.",
+      "Your changes couldn't be saved on this device.",
+      "Dismiss",
+    ]
+    expect in_the_way(tab, notices) == []
+
+    // Pointing at a corner fails the test if anything is in front of it.
+    tab.click("Bribe the cat")
+    for button in ["footer button", ".tint-red", ".tint-gold", ".tint-green", ".tint-blue"] {
+      target = css(".offer {button}:is(button)")
+      box = tab.bounding_box(target)
+      tab.point_at(target, 8.0, 8.0)
+      tab.point_at(target, box.width - 8.0, box.height - 8.0)
+    }
+
+    tab.set_storage_full(false)
+    tab.close()
+  }
 }
