@@ -18,7 +18,7 @@
 }
 
 body { background: var(--room); color: var(--paper) }
-dialog, .toast { border-color: var(--rule); background: var(--wall); color: var(--paper) }
+dialog { border-color: var(--rule); background: var(--wall); color: var(--paper) }
 
 /* Everything is sized in rems, so the whole page grows to suit a large screen. */
 @media (min-width: 100rem) and (min-height: 56rem) {

@@ -1,15 +1,14 @@
 // Tricks Under Colored Glass, a card game in which drifting sunlight changes the suits.
-import widgets/toasts
 import ./game
 import ./journal { Journal }
 import ./rivals/strategy { choose_card, choose_prediction }
 import ./rules/seats { you }
 import ./sound
-import ./views/damage_notice { DamageNotice }
 import ./views/glass_table { GlassTable }
 import ./views/hand { Hand }
 import ./views/masthead { Masthead }
 import ./views/room { Room }
+import ./views/save_notices { SaveNotices }
 import ./views/schedule_table { ScheduleTable }
 import ./views/score_sheet { ScoreSheet }
 
@@ -42,7 +41,7 @@ view Page() {
   <div class="page dark">
     <Masthead/>
     <main>
-      <div><DamageNotice/></div>
+      <SaveNotices/>
       <Room/>
       <Hand/>
     </main>
@@ -51,6 +50,5 @@ view Page() {
       <ScheduleTable/>
       <ScoreSheet/>
     </aside>
-    <toasts.ToastList/>
   </div>
 }

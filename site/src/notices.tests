@@ -1,5 +1,5 @@
 import json
-import test_tabs { BrowserTab, css, open_tab }
+import test_tabs { BrowserTab, css, open_tab, role, wait }
 import ./driver { eight_cards, held, labels, open_game, playable, sample_after }
 import ./journal { Journal }
 
@@ -25,6 +25,18 @@ test "two refused cards give one notice, which goes when a card is played" {
   tab.click("Bribe the cat")
   tab.click("Keep my sardine")
   tab.click("Blue 2, blue ink")
+  expect refusals(tab) == []
+}
+
+test "a refusal is announced, and lasts five seconds from the last press" {
+  tab = open_third_round()
+  for card in ["Gold 2, green ink", "Gold 5, green ink"] {
+    tab.press_in(card, "enter")
+    wait(4s)
+    expect tab.texts(role(:alert)) == [must_follow_blue]
+  }
+
+  wait(1s)
   expect refusals(tab) == []
 }
 
@@ -55,6 +67,7 @@ test "all through a deal, the one notice is of the last card pressed and the col
 type Change = card | bribe | new_afternoon | other_tab | damaged_save
 
 test "the notice of a refused card goes as soon as the game changes, however it does" {
+  set_time_limit(2m)
   tab = open_third_round()
   tab.press_in("Gold 2, green ink", "enter")
   expect refusals(tab) == [must_follow_blue]
@@ -119,4 +132,15 @@ test "with every notice up at once, none covers a card or a button" {
     tab.set_storage_full(false)
     tab.close()
   }
+}
+
+test "a rival's move that can't be saved is told of inside an open dialog, above its buttons" {
+  tab = open_game(sample_after(2))
+  tab.set_reduced_motion(true)
+  tab.resize(360, 640)
+  tab.set_storage_full(true)
+  tab.click(each("How to play", "New afternoon"))
+  wait(1s)
+  notice = tab.bounding_box(css("dialog .notice"))
+  expect notice.y + notice.height <= tab.bounding_box(css("dialog footer")).y
 }

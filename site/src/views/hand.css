@@ -16,8 +16,13 @@
   transition: background-color 1.1s;
 }
 
-.prompt { display: grid; place-items: center; min-height: 2.6rem; margin: 0 0 0.6rem; font-size: 1.15rem; line-height: 1.15; text-align: center }
+.messages { display: grid; place-items: center; min-height: 2.6rem; margin: 0 0 0.6rem; font-size: 1.15rem; text-align: center }
+.messages p { grid-area: 1 / 1; margin: 0; line-height: 1.15 }
 .your-turn .prompt { color: var(--brass); font-weight: 700 }
+
+/* A refusal takes the prompt's place, so that no card is covered or moved. */
+.refusal { padding: 0.1rem 0.7rem; border-radius: 0.7rem; background: var(--brass); color: var(--lead); font-size: 0.95em; text-wrap: balance; animation: nudge 0.3s }
+.prompt:has(+ .refusal) { opacity: 0 }
 
 ul {
   --card-width: clamp(4.2rem, min(11.5vh, 18cqw), 7.5rem);
@@ -41,10 +46,11 @@ button[aria-disabled="false"]:is(:hover, :focus-visible) { translate: 0 -0.7rem 
 .forecast:empty { visibility: hidden }
 .forecast span { margin-right: 0.1rem; color: var(--muted-foreground); font-size: 0.8rem; font-style: italic }
 
+@keyframes nudge { from { scale: 0.94 } }
 @keyframes deal { from { translate: 0 -2rem; opacity: 0 } }
 
 @container (max-width: 40rem) {
-  .prompt { font-size: 1rem }
+  .messages { font-size: 1rem }
   .forecast { gap: 1px; font-size: 0.75rem }
   .forecast span { display: none }
 }

@@ -1,6 +1,6 @@
 // The player's cards, each with the colors that it will show in the next few rounds.
-import widgets/toasts
 import ../game
+import ../journal { Journal }
 import ../rules/cards { Card }
 import ../rules/glass { Color, Pane, tint }
 import ../rules/seats { you }
@@ -15,13 +15,28 @@ live is_your_turn = game.stage == :playing(you)
 // After three more rounds, the panes come around again.
 live rounds_ahead = (game.board.rounds - game.board.round() - 1).clamp(0, Pane.all.size - 1)
 
+// A refusal is only true of the game that it was given in.
+data Refusal { text: Text, given_in: Journal }
+
+var refusal: Refusal? = none
+var refusal_count = 0
+
 pub fn try_to_play(card: Card) {
   if @choices.has(card) { return game.play(card) }
   if @is_your_turn and game.board.led() is some(led) {
-    toasts.show(
+    refuse(
       "That card is {tint(@light, card.ink).name} in this light, and you must follow {led.name}."
     )
   }
+}
+
+action refuse(text: Text) {
+  restart if running
+
+  @refusal = Refusal { text, given_in: game.journal }
+  @refusal_count += 1
+  await sleep(5s)
+  @refusal = none
 }
 
 pub view Hand() {
@@ -30,7 +45,13 @@ pub view Hand() {
     class.your-turn={@is_your_turn}
     aria-label="Your hand"
   >
-    <p class="prompt" role="status">{words.status(game.afternoon)}</p>
+    <div class="messages">
+      <p class="prompt" role="status">{words.status(game.afternoon)}</p>
+      if @refusal is some(refusal) and refusal.given_in == game.journal {
+        // The key has a screen reader announce each press, even if the words are the same.
+        <p class="refusal" role="alert" key={@refusal_count}>{refusal.text}</p>
+      }
+    </div>
     <ul tabindex="-1" key={game.deal_key}>
       for card in game.deal.hands[you] key card.id() {
         <li>

@@ -5,6 +5,7 @@ import ../rules/glass { Light, tint }
 import ../rules/scoring { bribe_cost, exact_bonus, penalty_per_miss, points_per_win }
 import ./card_face { CardFace }
 import ./emblem { LightName }
+import ./save_notices { FailureNotices }
 
 const example = Card { ink: :gold, rank: 5 }
 const example_lights: List<Light> = [:through(:ruby), :through(:amber), :through(:sapphire)]
@@ -22,6 +23,7 @@ pub view Help(on.close) {
       }
     </div>
     <Rules/>
+    <FailureNotices/>
     <footer><button class="primary" on.click={on.close()}>"Back to the table"</button></footer>
   </dialog.Dialog>
 }

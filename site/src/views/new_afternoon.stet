@@ -2,6 +2,7 @@
 import widgets/dialog
 import ../game
 import ../rivals/strategy { Skill }
+import ./save_notices { FailureNotices }
 
 table describe(skill: Skill) -> Str {
   :drowsy    => "They had a large lunch, and play on a hunch."
@@ -34,6 +35,7 @@ pub view NewAfternoon(on.close) {
     if not game.journal.moves.is_empty() and not game.afternoon.is_over() {
       <p class="loss">"This ends the afternoon that you’re playing."</p>
     }
+    <FailureNotices/>
     <footer>
       <button on.click={on.close()}>"Cancel"</button>
       <button class="primary" on.click={begin()}>"Deal the cards"</button>
