@@ -48,7 +48,8 @@ view Rules() {
     <li>
       <b>"Bribe the cat "</b>
       "once a deal, for {bribe_cost} points, before you predict or on your turn. "
-      "He blocks one pane, and cards under it show their plain ink."
+      "He blocks one pane, and cards under it show their plain ink. "
+      "His shade can change which cards may be played, even in the middle of a round."
     </li>
     <li>
       <b>"Look ahead. "</b>

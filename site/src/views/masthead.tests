@@ -22,6 +22,12 @@ test "the rules give the scores and the price of a bribe" {
   expect tab.has_text(css(".help"), "once a deal, for 3 points")
 }
 
+test "the rules say that shade can change what may be played" {
+  tab = open_sample()
+  tab.click("How to play")
+  expect tab.has_text(css(".help"), "shade can change which cards may be played")
+}
+
 test "starting over warns of a game in progress, and can be canceled" {
   tab = open_sample()
   tab.click("New afternoon")
