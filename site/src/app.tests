@@ -40,6 +40,8 @@ test "each deal is played by the table and the schedule that the page shows" {
   if number > 0 { tab.click("Next deal") }
   expect tab.texts(css(".numbers button")) == List.filled_by(rounds + 1, wins => "{wins}")
   predict(tab, predicted)
+  predictions = tab.texts(css(".tally")).filter_map(it => it.strip_prefix("Won 0 of ")?.to_int())
+  expect predictions[0] == predicted
   for round in 0..rounds {
     wait_for_turn(tab)
     if round == bribe_round {
@@ -57,8 +59,11 @@ test "each deal is played by the table and the schedule that the page shows" {
   wait_for_turn(tab)
   wins = referee.check_winners(tab, rounds, number)
   tallies = tab.texts(css(".tally"))
-  expect tallies[0] == "Won {wins[0]} of {predicted}"
-  for seat in 1..4 { expect tallies[seat].starts_with("Won {wins[seat]} of") }
+  for seat in 0..4 {
+    (won, over) = (wins[seat], wins[seat] - predictions[seat])
+    expect tallies[seat]
+      == (if over > 0 { "Won {won}, {over} over" } else { "Won {won} of {predictions[seat]}" })
+  }
 }
 
 test "a new deal looks the same whatever the rivals hold" {

@@ -34,7 +34,15 @@ fn scenes() -> List<Journal> {
     games.push(scored)
   }
 
-  games
+  games + crowded_scenes()
+}
+
+// Every seat is over its prediction, which gives the longest tallies.
+fn crowded_scenes() -> List<Journal> {
+  opening = after_deals(8, 3).moves + [:next_deal, :predict([0, 0, 0, 0])]
+  moves = played_on(Journal { seed: 8, moves: opening }, 4).moves
+  (your_turn, gathering) = (118, 121)
+  [your_turn, gathering, moves.size].map(count => Journal { seed: 8, moves: moves[..count] })
 }
 
 fn shown(tab: BrowserTab, parts: [Text]) -> List<Text> {
@@ -83,6 +91,7 @@ test "nothing that has to be read is covered or cut off, on a phone, a tablet or
     tab.store(:local, "afternoon", json.encode(game))
     if tab.is_visible("Hint") { tab.press_in("Hint", "enter") }
     if tab.is_visible("Predict") { tab.click(css(".numbers button", text: "3")) }
+    expect not tab.is_visible("Dismiss")
     expect cut_off(tab) + collisions(tab) == []
     expect_cat_behind(tab)
   }

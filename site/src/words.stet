@@ -79,6 +79,10 @@ pub fn nap_preview(board: Board, offered: Nap?) -> Text {
   "Shades {whom} {start}, and {if first == you { "again" } else { "you" }} in {rounds} {later.join(" and ")}."
 }
 
+pub fn tally(won: Size, predicted: Size) -> Text {
+  if won > predicted { "Won {won}, {won - predicted} over" } else { "Won {won} of {predicted}" }
+}
+
 fn reckoning(outcome: Outcome) -> Text {
   bribe = if outcome.bribed { " The cat takes {bribe_cost} points." } else { "" }
   "You predicted {outcome.predicted} and won {outcome.won}.{bribe}"

@@ -1,5 +1,9 @@
 import ./rules/notation { card }
 
+expect tally(1, 2) == "Won 1 of 2"
+expect tally(2, 2) == "Won 2 of 2"
+expect tally(5, 2) == "Won 5, 3 over"
+
 expect deal_headline(Outcome { predicted: 1, won: 1, bribed: false }) == "Just as you predicted!"
 expect deal_headline(Outcome { predicted: 1, won: 2, bribed: false }) == "That’s 1 win too many"
 

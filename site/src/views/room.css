@@ -57,6 +57,11 @@ li {
   .tally { font-size: 0.85rem }
 }
 
+/* A tally that has gone over is longer, and would push a side player's plaque out of the room. */
+@container (max-width: 32rem) {
+  .tally.loss { font-size: 0.75rem; letter-spacing: -0.01em }
+}
+
 @keyframes count { 40% { scale: 1.25 } }
 @keyframes arrive { from { transform: translate(calc(var(--x) * 20cqw), calc(var(--y) * 28cqh)); opacity: 0 } }
 @keyframes leave {

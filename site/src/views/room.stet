@@ -50,7 +50,7 @@ view Player(seat: Seat) {
       if game.deal.predictions.get(seat) is some(predicted) {
         won = game.board.wins(seat)
         <p class="tally" class.gain={won == predicted} class.loss={won > predicted} key={won}>
-          "Won {won} of {predicted}"
+          {words.tally(won, predicted)}
         </p>
       }
     </div>

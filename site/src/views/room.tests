@@ -53,5 +53,6 @@ test "a tally is marked while it's exact, and once it has gone over" {
   predict(tab, 2)
   play_rounds(tab, 5)
   expect tab.texts(css(".tally.gain")) == ["Won 0 of 0", "Won 2 of 2"]
-  expect tab.texts(css(".tally.loss")) == ["Won 3 of 2"]
+  expect tab.texts(css(".tally.loss")) == ["Won 3, 1 over"]
+  expect tab.texts(css(".tally")) == ["Won 0 of 2", "Won 0 of 0", "Won 2 of 2", "Won 3, 1 over"]
 }
