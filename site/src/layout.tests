@@ -1,6 +1,6 @@
 import json
 import test_tabs { BrowserTab, css }
-import ./driver { after_deals, open_game, open_sample, played_on }
+import ./driver { after_deals, open_game, open_sample, played_on, sample_after }
 import ./journal { Journal }
 import ./rules/glass { Pane }
 import ./rules/seats { all_seats }
@@ -34,7 +34,8 @@ fn scenes() -> List<Journal> {
     games.push(scored)
   }
 
-  games + crowded_scenes()
+  going_up = Journal { seed: 3, moves: sample_after(13).moves + [:bribe(:sapphire)] }
+  games + [going_up] + crowded_scenes()
 }
 
 // Every seat is over its prediction, which gives the longest tallies.

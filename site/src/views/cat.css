@@ -3,6 +3,7 @@
 .on-floor span { padding: 0.1rem 0.6rem; border: 1px solid var(--brass); border-radius: 1rem; background: var(--lead); color: var(--brass); font-size: 0.9rem; line-height: 1.3 }
 .on-floor:enabled:hover { scale: 1.06 }
 .on-floor:disabled { filter: brightness(0.6) }
+.going-up span { max-width: 25cqw; border-radius: 0.7rem; font-size: min(0.9rem, 4cqw); line-height: 1.15; text-align: center; text-wrap: balance }
 
 @container (max-width: 22rem) {
   .on-floor span { padding-inline: 0.3rem; font-size: 4cqw }

@@ -20,7 +20,10 @@ view NappingCat(nap: Nap) {
   live seat = game.board.schedule.seat_under(nap.pane, game.board.round())
 
   if game.board.round() < nap.from_round {
-    <div class="on-floor"><SittingCat/><span>"Going up next round"</span></div>
+    <div class="on-floor going-up">
+      <SittingCat/>
+      <span>"Going up to {nap.pane.label} next round"</span>
+    </div>
   } else {
     <div class="napping over-{@seat}" role="img" aria-label="The cat is asleep on {nap.pane.name}">
       <SleepingCat/>

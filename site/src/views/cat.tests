@@ -39,10 +39,21 @@ test "the offer says what each pane would do, and the cat waits if a card lies u
     "Shades you next round.",
   ]
   tab.click(css(".panes > .tint-blue"))
-  expect tab.is_visible("Going up next round")
+  expect tab.is_visible("Going up to Sapphire next round")
   expect tab.name_of(css(".played .seat-3 svg")) == "Blue 3, green ink"
   play_rounds(tab, 1)
   expect held(tab) == ["Green 2, green ink", "Green 5, green ink"]
+}
+
+test "a cat who waits names his pane, and his shade is in the schedule" {
+  tab = driver.open_game(driver.sample_after(13))
+  bribe(tab, "green")
+  expect tab.is_visible("Going up to Emerald next round")
+  expect table_rows(tab, ".schedule")[2..] == [
+    "3 Ruby Amber Emerald Sapphire",
+    "4 Sapphire Ruby Amber Shade",
+    "5 Shade Sapphire Ruby Amber",
+  ]
 }
 
 test "a pane that has nothing left to shade can't be bought" {
