@@ -76,6 +76,7 @@ pub fn check_winners(tab: BrowserTab, rounds: Int, opener: Int) -> List<Int> {
       if card.color == best.color and card.rank > best.rank { winner = seat }
     }
 
+    expect cards.filter(label => label.contains(", led")) == [cards[leader]]
     expect cards.filter(label => label.ends_with(", won")) == [cards[winner]]
     wins[winner] += 1
     leader = winner

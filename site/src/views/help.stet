@@ -54,7 +54,8 @@ view Rules() {
     <li>
       <b>"Look ahead. "</b>
       "The marks under each card are its next colors. "
-      "The schedule also keeps the cards of past rounds, with any changed ink in brackets."
+      "The schedule also keeps the cards of past rounds, with any changed ink in brackets. "
+      "An arrow points at the card that was led, and a ring is around the one that won."
     </li>
   </ul>
 }

@@ -28,6 +28,13 @@ test "the rules say that shade can change what may be played" {
   expect tab.has_text(css(".help"), "shade can change which cards may be played")
 }
 
+test "the rules explain both marks in the schedule" {
+  tab = open_sample()
+  tab.click("How to play")
+  expect tab.has_text(css(".help"), "An arrow points at the card that was led")
+  expect tab.has_text(css(".help"), "a ring is around the one that won")
+}
+
 test "starting over warns of a game in progress, and can be canceled" {
   tab = open_sample()
   tab.click("New afternoon")

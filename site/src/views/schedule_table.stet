@@ -32,13 +32,16 @@ pub view ScheduleTable() {
 
 view PastPlay(trick: Trick, seat: Seat) {
   play = trick.plays.first_where(it => it.seat == seat) else return
+  has_led = trick.plays.first() == play
   has_won = trick.winner == seat
+  marks = (if has_led { ", led" } else { "" }) + (if has_won { ", won" } else { "" })
 
   <span
     class="past"
+    class.led={has_led}
     class.won={has_won}
     role="img"
-    aria-label="{words.card_label(play.card, play.color)}{if has_won { ", won" } else { "" }}"
+    aria-label="{words.card_label(play.card, play.color)}{marks}"
   >
     <b>"{play.card.rank}"</b>
     <Emblem color={play.color}/>
