@@ -20,6 +20,22 @@ test "on a small phone, the final standings and the table of inks are whole" {
   expect not tab.overflows_horizontally(css(".panel, .glass-table td"))
 }
 
+test "with eight cards on a phone, each has its ink in readable type, and its own marks" {
+  tab = open_game(driver.eight_cards())
+  tab.set_reduced_motion(true)
+  tab.resize(each(320, 360, 430), 640)
+  expect tab.texts(css(".ink-tag")) == [
+    "red ink", "red ink", "red ink", "green ink", "green ink", "blue ink", "blue ink", "blue ink",
+  ]
+  expect tab.bounding_boxes(css(".ink-tag span")).all(word => word.height >= 11.0)
+  expect not tab.overflows_horizontally(css("html, .ink-tag, .forecast"))
+  cards = tab.bounding_boxes(css(".hand button"))
+  for at, marks in tab.bounding_boxes(css(".forecast")) {
+    expect cards[at].x < marks.x and marks.x + marks.width < cards[at].x + cards[at].width
+    expect marks.y + marks.height <= 640.0
+  }
+}
+
 // Returns each stage of a deal with the cat in each of his places, and the end of an afternoon.
 fn scenes() -> List<Journal> {
   bribed = Pane.all.map(pane => Journal { seed: 3, moves: [:bribe(pane)] })

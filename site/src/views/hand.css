@@ -1,5 +1,5 @@
 .hand {
-  container-type: inline-size;
+  container: hand / inline-size;
   position: relative;
   isolation: isolate;
   padding: 0 0.5rem 0.5rem;
@@ -36,11 +36,13 @@ ul {
   outline: none;
 }
 
-li { flex: 0 1 var(--card-width); min-width: 0; animation: deal 0.5s ease-out }
-button { display: block; width: 100%; padding: 0; border-radius: 8% / 5.7%; opacity: 1; cursor: default; transition: translate 0.2s, filter 0.2s }
+li { container: card / inline-size; flex: 0 1 var(--card-width); min-width: 0; animation: deal 0.5s ease-out }
+button { display: block; width: 100%; padding: 0; border-radius: 8% / 5.7%; opacity: 1; cursor: default; transition: translate 0.2s }
+button :global(.face) { transition: filter 0.2s }
 button[aria-disabled="false"] { translate: 0 -0.3rem; cursor: pointer }
 button[aria-disabled="false"]:is(:hover, :focus-visible) { translate: 0 -0.7rem }
-.your-turn button[aria-disabled="true"] { filter: brightness(0.5) }
+.your-turn button[aria-disabled="true"] :global(.face) { filter: brightness(0.5) }
+.ink-tag { display: none }
 
 .forecast { display: flex; justify-content: center; align-items: center; gap: 0.15rem; height: 1.3rem; margin: 0.3rem 0 0; border-radius: 1rem; background: #15101bcc; font-size: 0.9rem }
 .forecast:empty { visibility: hidden }
@@ -49,8 +51,18 @@ button[aria-disabled="false"]:is(:hover, :focus-visible) { translate: 0 -0.7rem 
 @keyframes nudge { from { scale: 0.94 } }
 @keyframes deal { from { translate: 0 -2rem; opacity: 0 } }
 
-@container (max-width: 40rem) {
+@container hand (max-width: 40rem) {
   .messages { font-size: 1rem }
   .forecast { gap: 1px; font-size: 0.75rem }
   .forecast span { display: none }
+}
+
+/* A small card's own print is too fine, so a tag goes over it. Its marks hang from it in a frame. */
+@container card (max-width: 4rem) {
+  .ink-tag { position: relative; display: block; margin-top: -27cqw; padding: 0.2rem 0; border-radius: 0 0 8cqw 8cqw; background: var(--paper); color: var(--tint-deep); font-size: 0.75rem; font-weight: 700; line-height: 0.95; text-align: center }
+  .forecast { gap: 0; height: 1.15rem; margin: 0.15rem 1px 0; border: 1px solid #faf2df88; border-radius: 0.2rem 0.2rem 0.5rem 0.5rem; font-size: min(0.75rem, 28cqw) }
+}
+
+@container card (max-width: 3.4rem) {
+  .ink-tag span { display: block }
 }

@@ -73,6 +73,7 @@ view HeldCard(card: Card) {
     on.click={try_to_play(card)}
   >
     <CardFace card={card} color={@color}/>
+    <span class="ink-tag tint-{card.ink.name}">"{card.ink.name} " <span>"ink"</span></span>
   </button>
 }
 
