@@ -1,5 +1,5 @@
 import json
-import test_tabs { BrowserTab, css }
+import test_tabs { BoundingBox, BrowserTab, css }
 import ./driver { after_deals, open_game, open_sample, played_on, sample_after }
 import ./journal { Journal }
 import ./rules/glass { Pane }
@@ -112,4 +112,38 @@ test "nothing that has to be read is covered or cut off, on a phone, a tablet or
     expect cut_off(tab) + collisions(tab) == []
     expect_cat_behind(tab)
   }
+}
+
+// Returns the words of a card's label, as the cat's offer prints them.
+fn printed(labels: [Text]) -> List<Text> { labels.map(label => label.replace(",", "")) }
+
+test "the cat's offer shows every card and its five buttons, with no scrolling" {
+  set_time_limit(2m)
+
+  // Wren opens the deal of eight, so the player holds at most seven when three have been played.
+  three_played = Journal { seed: 8, moves: crowded_scenes()[0].moves[..105] }
+  (game, cards) = each((driver.eight_cards(), 8 + 1), (three_played, 7 + 3))
+  tab = open_game(game)
+  tab.set_reduced_motion(true)
+  on_page = printed(driver.labels(tab, ".played li", inner: "svg") + driver.held(tab))
+  tab.click("Bribe the cat")
+  for (width, height) in [(360, 640), (420, 640), (768, 1024), (1000, 640), (1920, 1080)] {
+    tab.resize(width, height)
+    expect tab.texts(css(".card-chip")) == on_page
+    expect not tab.overflows_horizontally(css(".offer, .offer li, .card-chip"))
+    offer = tab.bounding_box(css(".offer"))
+    expect is_inside(offer, BoundingBox { x: 0.0, y: 0.0, width: F64(width), height: F64(height) })
+    boxes = tab.bounding_boxes(css(".offer li, .offer button"))
+    expect boxes.size == cards + 5
+    for at, box in boxes {
+      expect is_inside(box, offer) and not boxes[..at].any(other => other.overlaps(box))
+    }
+  }
+}
+
+fn is_inside(inner: BoundingBox, outer: BoundingBox) -> Bool {
+  outer.x <= inner.x
+    and inner.x + inner.width <= outer.x + outer.width
+    and outer.y <= inner.y
+    and inner.y + inner.height <= outer.y + outer.height
 }

@@ -15,17 +15,24 @@
 .over-2 { left: 73%; top: 13% }
 .over-3 { left: 85%; top: 78% }
 
-/* The offer stays to one side, since the choice depends on the cards that it would cover. */
-.offer { width: min(24.5rem, 100vw - 2rem); margin: auto max(1rem, 50vw - 54rem) 1rem auto }
+/* The offer stays to one side of the room, and is set tightly so that it all fits a phone. */
+.offer { --edge: 1rem; width: min(24.5rem, 100vw - 2 * var(--edge)); max-width: none; margin: auto max(var(--edge), 50vw - 54rem) 0.5rem auto; padding: 0.7rem }
+.offer h2 { margin: 0 }
+.offer p { margin: 0.2rem 0 0.4rem; font-size: 0.9rem; line-height: 1.2 }
+.offer footer { margin: 0 }
 .offer::backdrop { background: #0003 }
+
+@media (max-width: 26rem) {
+  .offer { --edge: 0.5rem }
+}
 
 /* The second half of a double tap on the cat must not buy a pane. */
 @keyframes arm { from, to { pointer-events: none } }
 
-.panes { display: grid; grid-template-columns: 1fr 1fr; gap: 0.6rem; margin: 1rem 0; animation: arm 0.4s }
-.panes button { display: grid; place-content: start; gap: 0.2rem; height: auto; padding: 0.7rem 0.8rem; border: 1px solid var(--tint); border-radius: 0.7rem; background: color-mix(in srgb, var(--tint) 16%, transparent); text-align: left; white-space: normal }
+.panes { display: grid; grid-template-columns: 1fr 1fr; gap: 0.4rem; margin: 0.6rem 0; animation: arm 0.4s }
+.panes button { display: grid; place-content: start; gap: 0; height: auto; padding: 0.4rem 0.6rem; border: 1px solid var(--tint); border-radius: 0.7rem; background: color-mix(in srgb, var(--tint) 16%, transparent); text-align: left; white-space: normal }
 .panes button:enabled:hover { background: color-mix(in srgb, var(--tint) 32%, transparent) }
-.panes b { font-size: 1.15rem }
+.panes b { font-size: 1.05rem; line-height: 1.25 }
 .panes small { color: var(--paper); font-size: 0.9rem; line-height: 1.25 }
 
 @keyframes settle { from { scale: 1.6; opacity: 0 } }

@@ -6,6 +6,7 @@ import ../rules/glass { Pane }
 import ../rules/schedule { Nap }
 import ../rules/scoring { bribe_cost }
 import ../words
+import ./card_summary { CardSummary }
 import ./cat_pictures { SittingCat, SleepingCat }
 import ./emblem { LightName }
 
@@ -53,6 +54,7 @@ view Offer(on.close) {
       "For {bribe_cost} points, he’ll sleep on one pane for the rest of this deal, and drift with it. "
       "Whoever is in his shade sees their cards in plain ink."
     </p>
+    <CardSummary/>
     <div class="panes">
       for pane in Pane.all {
         nap = game.board.nap_on(pane)

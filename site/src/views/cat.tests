@@ -1,5 +1,8 @@
 import test_tabs { css, open_tab }
-import ../driver { bribe, held, open_sample, play_rounds, playable, predict, status, table_rows }
+import ../driver {
+  after_deals, bribe, held, open_game, open_sample, play_rounds, playable, predict, sample_after,
+  status, table_rows,
+}
 
 with test_tabs
 
@@ -46,7 +49,7 @@ test "the offer says what each pane would do, and the cat waits if a card lies u
 }
 
 test "a cat who waits names his pane, and his shade is in the schedule" {
-  tab = driver.open_game(driver.sample_after(13))
+  tab = open_game(sample_after(13))
   bribe(tab, "green")
   expect tab.is_visible("Going up to Emerald next round")
   expect table_rows(tab, ".schedule")[2..] == [
@@ -88,4 +91,19 @@ test "the sleeping cat drifts with its pane" {
   play_rounds(tab, 1)
   expect tab.name_of(css(".napping.over-3")) == "The cat is asleep on ruby"
   expect tab.texts(css(".player .light-name")) == ["Amber", "Emerald", "Sapphire", "Shade"]
+}
+
+test "the offer shows the cards, and its shade can get the player out of following" {
+  tab = open_game(Journal { seed: 41, moves: after_deals(41, 4).moves[..108] })
+  tab.resize(360, 640)
+  tab.click("Bribe the cat")
+  expect tab.texts(css(".round-cards li")) == ["Wren led Gold 4 gold ink"]
+  expect tab.texts(css(".held-cards li")) == [
+    "Gold 6 red ink", "Gold 7 red ink", "Green 1 green ink", "Green 4 green ink", "Blue 7 blue ink",
+    "Blue 8 blue ink",
+  ]
+  tab.click(css(".panes > .tint-green"))
+  expect held(tab)[..2] == ["Red 6, red ink", "Red 7, red ink"]
+  expect status(tab) == "You have no gold in this light, so throw away any card."
+  expect playable(tab).size == 6
 }
