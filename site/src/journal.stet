@@ -46,7 +46,10 @@ pub fn Journal.mended(self) -> Journal {
   claim is_unbroken(@seed, result.moves)
 
   // No good move is lost.
-  claim if @moves.get(result.moves.size) is some(next) { not rulebook.allows(result.replay(), next) }
+  claim if @moves.get(result.moves.size) is some(next) {
+    not rulebook.allows(result.replay(), next)
+  }
+
   claim (result == self) == is_unbroken(@seed, @moves)
   claim never panics
   claim terminates
@@ -54,6 +57,7 @@ pub fn Journal.mended(self) -> Journal {
   var afternoon = Afternoon(@seed)
   for at, move in @moves {
     invariant afternoon == replayed(@seed, @moves[..at]) and is_unbroken(@seed, @moves[..at])
+
     if not afternoon.apply(move) { return Journal { ..self, moves: @moves[..at] } }
   }
 

@@ -4,7 +4,7 @@ import ../game { Damage }
 
 table wording(damage: Damage) -> Str {
   :refused_move => "Part of your saved afternoon was damaged, so it goes on from the last good move."
-  :unreadable => "Your saved afternoon couldn't be read, so this is a new one."
+  :unreadable   => "Your saved afternoon couldn't be read, so this is a new one."
 }
 
 pub view SaveNotices() {
