@@ -141,6 +141,26 @@ test "the cat's offer shows every card and its five buttons, with no scrolling" 
   }
 }
 
+test "from a laptop's window up, the whole schedule can be read beside the cat's offer" {
+  set_time_limit(2m)
+  before_predicting = Journal { seed: 3, moves: after_deals(3, 3).moves + [:next_deal] }
+  (game, cards) = each((before_predicting, 8), (driver.eight_cards(), 8 + 1))
+  tab = open_game(game)
+  tab.set_reduced_motion(true)
+  tab.click("Bribe the cat")
+  for (width, height) in [(1366, 768), (1600, 896), (1920, 1080), (1366, 1400), (3440, 768)] {
+    tab.resize(width, height)
+    window = BoundingBox { x: 0.0, y: 0.0, width: F64(width), height: F64(height) }
+    offer = tab.bounding_box(css(".offer"))
+    rows = tab.bounding_boxes(css(".schedule tr"))
+    expect rows.size == 1 + 8
+      and rows.all(row => is_inside(row, window) and not row.overlaps(offer))
+    boxes = tab.bounding_boxes(css(".offer li, .offer button"))
+    expect boxes.size == cards + 5 and boxes.all(box => is_inside(box, offer))
+    expect is_inside(offer, window)
+  }
+}
+
 fn is_inside(inner: BoundingBox, outer: BoundingBox) -> Bool {
   outer.x <= inner.x
     and inner.x + inner.width <= outer.x + outer.width

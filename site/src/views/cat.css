@@ -15,12 +15,17 @@
 .over-2 { left: 73%; top: 13% }
 .over-3 { left: 85%; top: 78% }
 
-/* The offer stays to one side of the room, and is set tightly so that it all fits a phone. */
-.offer { --edge: 1rem; width: min(24.5rem, 100vw - 2 * var(--edge)); max-width: none; margin: auto max(var(--edge), 50vw - 54rem) 0.5rem auto; padding: 0.7rem }
+/* The offer is set tightly, so that it all fits a phone. */
+.offer { --edge: 1rem; width: min(24.5rem, 100vw - 2 * var(--edge)); max-width: none; margin: auto var(--edge) 0.5rem auto; padding: 0.7rem }
 .offer h2 { margin: 0 }
 .offer p { margin: 0.2rem 0 0.4rem; font-size: 0.9rem; line-height: 1.2 }
 .offer footer { margin: 0 }
 .offer::backdrop { background: #0003 }
+
+/* Where the tables are beside the room, it lies over the room, and leaves the schedule to be read. */
+@media (width > 62rem) {
+  .offer { margin: clamp(0.5rem, 100dvh - 31rem, 6rem) calc(max(var(--edge), 50vw - 54rem) + 26rem) auto auto }
+}
 
 @media (max-width: 26rem) {
   .offer { --edge: 0.5rem }
