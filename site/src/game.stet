@@ -28,6 +28,7 @@ pub live afternoon = @journal.replay()
 pub live deal = @afternoon.deal
 pub live board = @deal.board
 pub live stage = @deal.stage()
+pub live is_paused = not @deal.waits_for_you() and @stage != :scored
 pub live results = @afternoon.results()
 pub live totals = @afternoon.totals()
 
@@ -77,9 +78,10 @@ fn set_save_aside() -> Bool {
   not @aside.has_failed
 }
 
-fn make(move: Move) {
+// Returns false if the move is refused, or dropped for another tab's newer game.
+fn make(move: Move) -> ignorable Bool {
   var next = copy @journal
-  if next.record(move) { _ = save(next) }
+  next.record(move) and save(next)
 }
 
 pub fn predict(wins: Size) { make(@journal.predictions_with(wins)) }
@@ -106,7 +108,14 @@ task move_rivals {
   restart on @journal
 
   await sleep(pause())
-  if @journal.automatic_move() is some(move) { make(move) }
+  _ = end_pause()
+}
+
+// Makes the move that the game has paused for, and returns false if none was made.
+fn end_pause() -> Bool { @journal.automatic_move() is some(move) and make(move) }
+
+pub fn hurry() {
+  while end_pause() {}
 }
 
 // There has to be time to read a finished round, and then to watch the light move.

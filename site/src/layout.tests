@@ -72,7 +72,10 @@ fn cut_off(tab: BrowserTab) -> List<Text> {
 }
 
 fn collisions(tab: BrowserTab) -> List<Text> {
-  parts = shown(tab, [".hint", ".plaque > *", ".on-floor span", ".panel", ".played li", ".remark"])
+  parts = shown(tab, [
+    ".hint", ".plaque > *", ".on-floor span", ".panel", ".played li", ".remark", ".prompt",
+    ".hurry",
+  ])
   boxes = parts.map(part => tab.bounding_boxes(css(part)))
   var found = List<Text>()
   for a in 0..parts.size {

@@ -16,13 +16,18 @@
   transition: background-color 1.1s;
 }
 
-.messages { display: grid; place-items: center; min-height: 2.6rem; margin: 0 0 0.6rem; font-size: 1.15rem; text-align: center }
+.messages { display: grid; place-items: center; max-width: 36rem; min-height: 2.6rem; margin: 0 auto 0.6rem; outline: none; font-size: 1.15rem; text-align: center }
 .messages p { grid-area: 1 / 1; margin: 0; line-height: 1.15 }
 .your-turn .prompt { color: var(--brass); font-weight: 700 }
 
 /* A refusal takes the prompt's place, so that no card is covered or moved. */
 .refusal { padding: 0.1rem 0.7rem; border-radius: 0.7rem; background: var(--brass); color: var(--lead); font-size: 0.95em; text-wrap: balance; animation: nudge 0.3s }
 .prompt:has(+ .refusal) { opacity: 0 }
+
+/* Hurry keeps one place whatever the prompt says, and nothing else is ever pressed there. */
+.hurry { grid-area: 1 / 1; justify-self: end; display: flex; align-items: center; gap: 0.3rem; width: auto; padding: 0.2rem 0.7rem; border: 1px solid var(--brass); border-radius: 0.9rem; background: var(--lead); color: var(--brass); font-size: 0.9rem; line-height: 1.3; cursor: pointer }
+.hurry:hover { background: var(--brass); color: var(--lead) }
+.prompt:has(~ .hurry) { margin-inline: 5.6rem }
 
 ul {
   --card-width: clamp(4.2rem, min(11.5vh, 18cqw), 7.5rem);
@@ -53,6 +58,7 @@ button[aria-disabled="false"]:is(:hover, :focus-visible) { translate: 0 -0.7rem 
 
 @container hand (max-width: 40rem) {
   .messages { font-size: 1rem }
+  .prompt:has(~ .hurry) { margin-left: 0 }
   .forecast { gap: 1px; font-size: 0.75rem }
   .forecast span { display: none }
 }

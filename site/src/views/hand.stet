@@ -1,4 +1,5 @@
 // The player's cards, each with the colors that it will show in the next few rounds.
+import icons { Icon }
 import ../game
 import ../journal { Journal }
 import ../rules/cards { Card }
@@ -45,11 +46,17 @@ pub view Hand() {
     class.your-turn={@is_your_turn}
     aria-label="Your hand"
   >
-    <div class="messages">
+    // This keeps the focus when Hurry goes, so that the cards are the next stop.
+    <div class="messages" tabindex="-1">
       <p class="prompt" role="status">{words.status(game.afternoon)}</p>
       if @refusal is some(refusal) and refusal.given_in == game.journal {
         // The key has a screen reader announce each press, even if the words are the same.
         <p class="refusal" role="alert" key={@refusal_count}>{refusal.text}</p>
+      }
+      if game.is_paused {
+        <button class="plain hurry" on.click={game.hurry()}>
+          <Icon name={icons.fast_forward}/>"Hurry"
+        </button>
       }
     </div>
     <ul tabindex="-1" key={game.deal_key}>

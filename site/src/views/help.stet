@@ -57,5 +57,9 @@ view Rules() {
       "The schedule also keeps the cards of past rounds, with any changed ink in brackets. "
       "An arrow points at the card that was led, and a ring is around the one that won."
     </li>
+    <li>
+      <b>"Hurry "</b>
+      "skips the pauses up to your next turn, or to the deal’s result. Your rivals play just the same."
+    </li>
   </ul>
 }

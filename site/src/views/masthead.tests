@@ -35,6 +35,12 @@ test "the rules explain both marks in the schedule" {
   expect tab.has_text(css(".help"), "a ring is around the one that won")
 }
 
+test "the rules explain the controls that aren't moves" {
+  tab = open_sample()
+  tab.click("How to play")
+  expect tab.has_text(css(".help"), "Hurry skips the pauses")
+}
+
 test "starting over warns of a game in progress, and can be canceled" {
   tab = open_sample()
   tab.click("New afternoon")
