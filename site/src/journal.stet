@@ -34,6 +34,27 @@ fn after_move(take afternoon: Afternoon, move: Move) -> Afternoon {
   afternoon
 }
 
+// Returns the game as it stood after so many moves.
+pub fn Journal.first(self, count: Size) -> Journal {
+  require count <= @moves.size
+
+  Journal { ..self, moves: @moves[..count] }
+}
+
+pub fn Journal.begins_with(self, start: Journal) -> Bool {
+  start.moves.size <= @moves.size and @first(start.moves.size) == start
+}
+
+// Returns the afternoon before each move, and then after the last.
+pub fn Journal.history(self) -> List<Afternoon> {
+  claim result.size == @moves.size + 1
+  claim every count in 0..result.size { result[count] == @first(count).replay() }
+
+  var history: List<Afternoon> = [Afternoon(@seed)]
+  for at, move in @moves { history.push(after_move(history[at], move)) }
+  history
+}
+
 // The rules allow each of these moves, after all of those before it.
 spec fn is_unbroken(seed: u32, moves: [Move]) -> Bool {
   every at in 0..moves.size { rulebook.allows(replayed(seed, moves[..at]), moves[at]) }
