@@ -1,6 +1,6 @@
 // Tricks Under Colored Glass, a card game in which drifting sunlight changes the suits.
-import ./game
 import ./journal { Journal }
+import ./real
 import ./rivals/strategy { choose_card, choose_prediction }
 import ./rules/seats { you }
 import ./sound
@@ -30,10 +30,10 @@ claim never uses choose_card except [Journal.automatic_move, Journal.advice]
 claim never uses choose_prediction except [Journal.predictions_with, Journal.advice]
 
 // The game is only saved by the one function that looks for a newer save first.
-claim never uses Storage.set except [game.save, sound.toggle]
+claim never uses Storage.set except [real.save, sound.toggle]
 
 // What's saved is a new game, or one that has just accepted a move.
-claim before game.save(next) {
+claim before real.save(next) {
   next.moves.is_empty() or any Journal.record(journal, _) returned true { journal == next }
 }
 

@@ -1,88 +1,22 @@
-// The game that's on the page. It all follows from the saved journal, which every tab shares.
-import storage
-import ./journal { Journal }
-import ./rivals/strategy { Skill }
+// The game that's in the room, and the pace at which its rivals play.
+import ./real
 import ./rules/afternoon { Move }
 import ./rules/cards { Card }
 import ./rules/glass { Pane }
 import ./rules/seats { you }
 
-// The page shows this while nothing that can be read is saved.
-var stand_in = Journal { seed: random_seed() }
-
-// The save as it's written, with any moves that the rules refuse.
-live saved = storage.slot("afternoon", @stand_in, on.outside_change: open_save())
-
-// The latest damaged text. If `saved` can't read a text at all, it puts it here by itself.
-live aside = storage.slot("afternoon.unread", "", from_text: read_verbatim, to_text: verbatim)
-
-fn read_verbatim(text: Str) -> Text? { Text(text) }
-
-fn verbatim(text: Text) -> Text { text }
-
-// The game goes on here while there's no room to set a damaged save aside.
-var unsaved: Journal? = none
-
-pub live journal = @unsaved else @saved.value.mended()
+pub live journal = real.journal
 pub live afternoon = @journal.replay()
 pub live deal = @afternoon.deal
 pub live board = @deal.board
 pub live stage = @deal.stage()
 pub live is_paused = not @deal.waits_for_you() and @stage != :scored
-pub live results = @afternoon.results()
-pub live totals = @afternoon.totals()
 
 // A view that has this as its key starts over with each deal.
 pub live deal_key = (@journal.seed, @afternoon.deal_number())
 
-pub type Damage = refused_move | unreadable
-
-// This outlasts the damaged save, until the player dismisses it.
-pub var damage: Damage? = none
-
-fn open_save() {
-  @unsaved = none
-  if @saved.is_unreadable {
-    @damage = :unreadable
-  } else if @journal != @saved.value {
-    @damage = :refused_move
-  }
-}
-
-pub fn dismiss_damage() { @damage = none }
-
-fn random_seed() -> u32 { u32(Random.below(u32.max_value())) }
-
-// If another tab has saved something that this one missed, this shows that game and returns false,
-// since `next` was chosen without seeing it.
-fn save(next: Journal) -> Bool {
-  seen = @saved.value
-  @saved.read_again()
-  if @saved.value != seen { return false }
-  if seen.mended() != seen and not set_save_aside() {
-    @unsaved = next
-    return true
-  }
-
-  @unsaved = none
-  @saved.change(newest => {
-    is_current = newest == seen
-    if is_current { newest = next }
-    is_current
-  })
-}
-
-// Returns false if there's no room for the copy.
-fn set_save_aside() -> Bool {
-  if Storage.get(:local, "afternoon") is some(text) { @aside.set(text) }
-  not @aside.has_failed
-}
-
-// Returns false if the move is refused, or dropped for another tab's newer game.
-fn make(move: Move) -> ignorable Bool {
-  var next = copy @journal
-  next.record(move) and save(next)
-}
+// Returns false if the move wasn't made.
+fn make(move: Move) -> ignorable Bool { real.make(move) }
 
 pub fn predict(wins: Size) { make(@journal.predictions_with(wins)) }
 
@@ -91,18 +25,6 @@ pub fn play(card: Card) { make(:play(you, card)) }
 pub fn bribe(pane: Pane) { make(:bribe(pane)) }
 
 pub fn deal_again() { make(:next_deal) }
-
-// Returns false, and keeps the saved game, if that isn't the one that was on the page.
-pub fn start(skill: Skill) -> Bool { save(Journal { seed: random_seed(), skill }) }
-
-task open_first_save { open_save() }
-
-// A save that can't be read may be a newer version's, so only the player can replace it.
-task deal_first_afternoon {
-  run while @saved.found is none and not @saved.is_unreadable
-
-  _ = start(@journal.skill)
-}
 
 task move_rivals {
   restart on @journal

@@ -1,6 +1,6 @@
 // Starts over, against rivals of the player's choosing.
 import widgets/dialog
-import ../game
+import ../real
 import ../rivals/strategy { Skill }
 import ./save_notices { FailureNotices }
 
@@ -11,11 +11,11 @@ table describe(skill: Skill) -> Str {
 }
 
 pub view NewAfternoon(on.close) {
-  var chosen = game.journal.skill
+  var chosen = real.journal.skill
 
   // If a newer game turns up, the dialog stays open to warn of losing it.
   fn begin() {
-    if game.start(@chosen) { on.close() }
+    if real.start(@chosen) { on.close() }
   }
 
   <dialog.Dialog aria-label="Choose your rivals" on.close={on.close()}>
@@ -32,7 +32,7 @@ pub view NewAfternoon(on.close) {
       }
     </div>
     <p>"{describe(@chosen)} They never see your hand."</p>
-    if not game.journal.moves.is_empty() and not game.afternoon.is_over() {
+    if not real.journal.moves.is_empty() and not real.afternoon.is_over() {
       <p class="loss">"This ends the afternoon that you’re playing."</p>
     }
     <FailureNotices/>

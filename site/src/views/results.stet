@@ -1,12 +1,13 @@
 // The panels that end a deal and an afternoon.
 import ../game
+import ../real
 import ../rules/afternoon { front_runners }
 import ../rules/seats { Seat, all_seats, you }
 import ../words
 import ./portrait { Portrait }
 
 pub view DealResult() {
-  outcomes = game.results.last() else return
+  outcomes = real.results.last() else return
 
   <section class="panel result" aria-label="This deal’s result">
     <h2>{words.deal_headline(outcomes[you])}</h2>
@@ -24,16 +25,16 @@ pub view DealResult() {
 }
 
 pub view FinalResult() {
-  live winners = front_runners(game.totals)
+  live winners = front_runners(real.totals)
 
   <section class="panel result" aria-label="The afternoon’s result">
     <h2>{words.final_headline(@winners)}</h2>
     <ul>
-      for seat in all_seats.sorted_by(it => -game.totals[it]) {
-        <Standing seat={seat} points={words.number(game.totals[seat])} is_lit={@winners.has(seat)}/>
+      for seat in all_seats.sorted_by(it => -real.totals[it]) {
+        <Standing seat={seat} points={words.number(real.totals[seat])} is_lit={@winners.has(seat)}/>
       }
     </ul>
-    <button class="primary" on.click={_ = game.start(game.journal.skill)}>
+    <button class="primary" on.click={_ = real.start(real.journal.skill)}>
       "Play another afternoon"
     </button>
   </section>

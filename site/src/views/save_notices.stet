@@ -1,6 +1,6 @@
 // Says that a save was damaged, or that one failed. These lie above the room, and cover nothing.
 import notices { Notices }
-import ../game { Damage }
+import ../real { Damage }
 
 table wording(damage: Damage) -> Str {
   :refused_move => "Part of your saved afternoon was damaged, so it goes on from the last good move."
@@ -9,10 +9,10 @@ table wording(damage: Damage) -> Str {
 
 pub view SaveNotices() {
   <div class="save-notices" tabindex="-1">
-    if game.damage is some(damage) {
+    if real.damage is some(damage) {
       <div class="notice">
         <p role="alert">{wording(damage)}</p>
-        <button class="small" on.click={game.dismiss_damage()}>"Dismiss"</button>
+        <button class="small" on.click={real.dismiss_damage()}>"Dismiss"</button>
       </div>
     }
     <FailureNotices/>

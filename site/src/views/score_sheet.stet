@@ -1,6 +1,6 @@
 // Each player's points for each deal, and their totals.
 import extra/data_table
-import ../game
+import ../real
 import ../rules/afternoon { deal_count }
 import ../rules/scoring { Outcome }
 import ../words
@@ -20,8 +20,8 @@ pub view ScoreSheet() {
       view cell(row, field) {
         match seat_in(field) {
           none => "{row.heading}"
-          some(seat) if row.number == deal_count => <b>{words.number(game.totals[seat])}</b>
-          some(seat) => <Score outcome={game.results.get(row.number).map(deal => deal[seat])}/>
+          some(seat) if row.number == deal_count => <b>{words.number(real.totals[seat])}</b>
+          some(seat) => <Score outcome={real.results.get(row.number).map(deal => deal[seat])}/>
         }
       }
     </data_table.Table>
