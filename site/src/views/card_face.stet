@@ -29,3 +29,13 @@ pub view CardFace(card: Card, color: Color) {
     </g>
   </svg>
 }
+
+// A small card's own print is too fine, so a tag goes over it.
+pub view TaggedCard(card: Card, color: Color) {
+  <span class="tagged">
+    <CardFace card={card} color={color}/>
+    <span class="ink-tag tint-{card.ink.name}" aria-hidden="true">
+      "{card.ink.name} " <span>"ink"</span>
+    </span>
+  </span>
+}

@@ -47,7 +47,6 @@ button :global(.face) { transition: filter 0.2s }
 button[aria-disabled="false"] { translate: 0 -0.3rem; cursor: pointer }
 button[aria-disabled="false"]:is(:hover, :focus-visible) { translate: 0 -0.7rem }
 .your-turn button[aria-disabled="true"] :global(.face) { filter: brightness(0.5) }
-.ink-tag { display: none }
 
 .forecast { display: flex; justify-content: center; align-items: center; gap: 0.15rem; height: 1.3rem; margin: 0.3rem 0 0; border-radius: 1rem; background: #15101bcc; font-size: 0.9rem }
 .forecast:empty { visibility: hidden }
@@ -63,12 +62,7 @@ button[aria-disabled="false"]:is(:hover, :focus-visible) { translate: 0 -0.7rem 
   .forecast span { display: none }
 }
 
-/* A small card's own print is too fine, so a tag goes over it. Its marks hang from it in a frame. */
+/* A small card's marks hang from it in a frame. */
 @container card (max-width: 4rem) {
-  .ink-tag { position: relative; display: block; margin-top: -27cqw; padding: 0.2rem 0; border-radius: 0 0 8cqw 8cqw; background: var(--paper); color: var(--tint-deep); font-size: 0.75rem; font-weight: 700; line-height: 0.95; text-align: center }
   .forecast { gap: 0; height: 1.15rem; margin: 0.15rem 1px 0; border: 1px solid #faf2df88; border-radius: 0.2rem 0.2rem 0.5rem 0.5rem; font-size: min(0.75rem, 28cqw) }
-}
-
-@container card (max-width: 3.4rem) {
-  .ink-tag span { display: block }
 }

@@ -6,7 +6,7 @@ import ../rules/cards { Card }
 import ../rules/glass { Color, Pane, tint }
 import ../rules/seats { you }
 import ../words
-import ./card_face { CardFace }
+import ./card_face { TaggedCard }
 import ./emblem { Emblem, tint_of }
 
 live light = game.board.light_on(you)
@@ -79,8 +79,7 @@ view HeldCard(card: Card) {
     aria-disabled={not @choices.has(card)}
     on.click={try_to_play(card)}
   >
-    <CardFace card={card} color={@color}/>
-    <span class="ink-tag tint-{card.ink.name}">"{card.ink.name} " <span>"ink"</span></span>
+    <TaggedCard card={card} color={@color}/>
   </button>
 }
 
