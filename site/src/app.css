@@ -1,11 +1,13 @@
 .page { display: grid; grid-template: auto 1fr / minmax(0, 1fr) 24.5rem; gap: 0 1rem; max-width: 110rem; min-height: 100dvh; margin: auto; padding: 0 1rem; background: none; color: inherit }
 
-main { display: grid; grid-template: auto 1fr auto / minmax(0, 1fr); height: calc(100dvh - 3.2rem); min-height: min-content }
+main { display: flex; flex-direction: column; height: calc(100dvh - 3.2rem); min-height: min-content }
+main > :global(.room) { flex: 1 }
 aside { display: grid; align-content: start; gap: 0.6rem; padding-bottom: 0.6rem }
 
 /* The tables go below the hand, and the room leaves space for the first to show. */
 @media (max-width: 62rem) {
   .page { display: block; padding: 0 0.5rem }
-  main { height: auto; grid-template-rows: auto clamp(23rem, 100svh - 24rem, 33rem) auto }
+  main { display: block; height: auto }
+  main > :global(.room) { height: clamp(23rem, 100svh - 24rem, 33rem) }
   aside { grid-template-columns: repeat(auto-fit, minmax(min(23rem, 100%), 1fr)); align-items: start }
 }

@@ -1,4 +1,5 @@
 // Tricks Under Colored Glass, a card game in which drifting sunlight changes the suits.
+import ./game
 import ./journal { Journal }
 import ./real
 import ./rivals/strategy { choose_card, choose_prediction }
@@ -6,6 +7,7 @@ import ./rules/seats { you }
 import ./sound
 import ./views/glass_table { GlassTable }
 import ./views/hand { Hand }
+import ./views/look_back { LookBack }
 import ./views/masthead { Masthead }
 import ./views/room { Room }
 import ./views/save_notices { SaveNotices }
@@ -42,8 +44,14 @@ view Page() {
     <Masthead/>
     <main>
       <SaveNotices/>
-      <Room/>
-      <Hand/>
+      match game.detour {
+        some(:look(past, step)) => <LookBack key={game.looks_opened} past={past} step={step}/>
+        none => {
+          // When a detour ends, the room takes the focus, unless its panel does.
+          <Room autofocus={game.looks_opened > 0}/>
+          <Hand/>
+        }
+      }
     </main>
     <aside>
       <GlassTable/>

@@ -67,10 +67,16 @@ pub fn play_rounds(tab: BrowserTab, count: Int) {
   wait_for_turn(tab)
 }
 
-// Returns each row of a table, with a space between its cells.
+// Opens the look back at a deal, which is counted from 1, and steps to a round.
+pub fn look_back(tab: BrowserTab, deal: Int, round: Int = 0) {
+  tab.click("Look back at deal {deal}")
+  for _ in 0..round { tab.click("Next") }
+}
+
+// Returns each row of a table, with a space between its cells. That leaves out any row's button.
 pub fn table_rows(tab: BrowserTab, table: Str) -> List<Text> {
   List.filled_by(tab.count(css("{table} tbody tr")), at => {
-    tab.texts(css("{table} tbody tr:nth-of-type({at + 1}) td")).join(" ")
+    tab.texts(css("{table} tbody tr:nth-of-type({at + 1}) td:nth-of-type(-n+5)")).join(" ")
   })
 }
 
@@ -98,6 +104,14 @@ pub fn played_on(take journal: Journal, count: Int, predicted: Size = 2) -> Jour
 pub fn sample_after(move_count: Size) -> Journal {
   Journal { seed: 3, moves: after_deals(3, 1).moves[..move_count] }
 }
+
+// Returns the sample's first deal, with a bribe for Sapphire at the player's turn in round 2.
+pub fn bribed_sample() -> Journal {
+  played_on(Journal { seed: 3, moves: sample_after(7).moves + [:bribe(:sapphire)] }, 1)
+}
+
+// Returns the sample just after the predictions of its second deal, when Odile is to lead.
+pub fn second_deal() -> Journal { after_deals(3, 2).first(28) }
 
 // Returns the player's first turn in a last deal. Wren has led blue 7, and they hold these inks and
 // ranks under Ruby: red2, red6, red7, green1, green4, blue4, blue7 and blue8.

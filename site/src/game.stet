@@ -1,22 +1,79 @@
-// The game that's in the room, and the pace at which its rivals play.
+// The game that's on the page, and the pace at which its rivals play. It's the real afternoon,
+// unless the player has made a detour to a deal that's over.
+import ./journal { Journal }
+import ./past_deal { PastDeal, Step }
 import ./real
 import ./rules/afternoon { Move }
 import ./rules/cards { Card }
 import ./rules/glass { Pane }
 import ./rules/seats { you }
 
-pub live journal = real.journal
+pub type Detour = look(past: PastDeal, step: Step)
+
+fn Detour.past(self) -> PastDeal {
+  match self {
+    :look(past, _) => past
+  }
+}
+
+var begun: Detour? = none
+
+// A detour shows the rivals' cards, so it only lasts while the real afternoon has scored its deal.
+pub live detour = if @begun is some(it) and real.journal.begins_with(it.past().journal) {
+  @begun
+} else {
+  none
+}
+
+task forget_lapsed_detour {
+  run while @begun is not none and @detour is none
+
+  @begun = none
+}
+
+pub live journal: Journal = match @detour {
+  some(:look(past, step)) => past.table_at(step)
+  none => real.journal
+}
+
 pub live afternoon = @journal.replay()
 pub live deal = @afternoon.deal
 pub live board = @deal.board
 pub live stage = @deal.stage()
+pub live is_looking = @detour is some(:look(_, _))
 pub live is_paused = not @deal.waits_for_you() and @stage != :scored
 
 // A view that has this as its key starts over with each deal.
 pub live deal_key = (@journal.seed, @afternoon.deal_number())
 
+// A view that has this as its key starts over with each look.
+pub var looks_opened = 0
+
+pub fn look_back(number: Size) {
+  real.catch_up()
+  past = PastDeal.find(real.journal, number) else return
+  @begun = :look(past, 0)
+  @looks_opened += 1
+}
+
+pub fn step_by(steps: Int) {
+  if @detour is some(:look(past, step)) and 0 <= step + steps <= past.last_step() {
+    @begun = :look(past, step + steps)
+  }
+}
+
+pub fn go_back() {
+  real.catch_up()
+  @begun = none
+}
+
 // Returns false if the move wasn't made.
-fn make(move: Move) -> ignorable Bool { real.make(move) }
+fn make(move: Move) -> ignorable Bool {
+  match @detour {
+    some(:look(_, _)) => false
+    none => real.make(move)
+  }
+}
 
 pub fn predict(wins: Size) { make(@journal.predictions_with(wins)) }
 
@@ -27,6 +84,7 @@ pub fn bribe(pane: Pane) { make(:bribe(pane)) }
 pub fn deal_again() { make(:next_deal) }
 
 task move_rivals {
+  run while not @is_looking
   restart on @journal
 
   await sleep(pause())

@@ -164,6 +164,26 @@ test "from a laptop's window up, the whole schedule can be read beside the cat's
   }
 }
 
+test "a step of a look back has its 32 cards and its buttons in view, however it's reached" {
+  set_time_limit(2m)
+  (width, height) = each((360, 640), (430, 640), (640, 640), (800, 1100), (1000, 640), (1366, 768))
+
+  // The bribe adds a line to the first round's words.
+  bribed = after_deals(3, 4).first(98).moves + [:bribe(:ruby)]
+  tab = open_game(played_on(Journal { seed: 3, moves: bribed }, 4))
+  tab.set_reduced_motion(true)
+  tab.resize(width, height)
+  driver.look_back(tab, 4, round: 1)
+  window = BoundingBox { x: 0.0, y: 0.0, width: F64(width), height: F64(height) }
+  expect tab.count(css(".open-hand li")) == 32 and tab.is_visible("You bribed the cat for Ruby.")
+  boxes = tab.bounding_boxes(css(".open-hand li, .mark, .caption, .step, .legend, main button"))
+  for at, box in boxes {
+    expect is_inside(box, window) and not boxes[..at].any(other => other.overlaps(box))
+  }
+
+  expect not tab.overflows_horizontally(css("html, .ink-tag, .caption, main button"))
+}
+
 fn is_inside(inner: BoundingBox, outer: BoundingBox) -> Bool {
   outer.x <= inner.x
     and inner.x + inner.width <= outer.x + outer.width

@@ -39,6 +39,9 @@ fn open_save() {
   }
 }
 
+// Takes in any save of another tab's that this one missed.
+pub fn catch_up() { @saved.read_again() }
+
 pub fn dismiss_damage() { @damage = none }
 
 fn random_seed() -> u32 { u32(Random.below(u32.max_value())) }

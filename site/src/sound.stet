@@ -25,6 +25,7 @@ pub fn toggle() {
 live last_play = game.board.plays.last()
 
 task ring_for_cards {
+  run while not game.is_looking
   restart on @last_play
 
   if @last_play is some(play) { chime(play.color) }

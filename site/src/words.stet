@@ -56,6 +56,16 @@ fn rivals_turn(board: Board, seat: Seat) -> Text {
   "{led.label} was led. {name_of(seat)} is thinking…"
 }
 
+pub fn step_title(step: Size, rounds: Size) -> Text {
+  if step == 0 { "Before predictions" } else { "Round {step} of {rounds}" }
+}
+
+// Sums up a step of a look back, from the board as it was dealt or with a round's four cards.
+pub fn step_summary(board: Board) -> Text {
+  if board.plays.is_empty() { return "The hands as dealt. {name_of(board.leader)} will lead." }
+  "{name_of(board.leader)} led. {verdict(board.plays)}"
+}
+
 fn verdict(plays: [Play]) -> Text {
   best = best_play(plays) else panic("a finished round has cards")
   who = if best.seat == you { "You win" } else { "{name_of(best.seat)} wins" }

@@ -14,3 +14,9 @@ nav { display: flex; gap: 0; margin-left: auto }
 @media (max-width: 34rem) {
   nav span { position: absolute; width: 1px; height: 1px; overflow: hidden; clip-path: inset(50%) }
 }
+
+/* A short phone gives the title's line to a look or a try. */
+@media (max-width: 34rem) and (max-height: 44rem) {
+  .on-detour { min-height: 0; padding-top: 0 }
+  .on-detour h1 { position: absolute; width: 1px; height: 1px; overflow: hidden; clip-path: inset(50%) }
+}

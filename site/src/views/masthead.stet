@@ -11,7 +11,7 @@ pub view Masthead() {
   var shows_help = false
   var is_starting_over = false
 
-  <header>
+  <header class.on-detour={game.detour is not none}>
     <h1><img src="/icon.svg" alt=""/>"Tricks Under Colored Glass"</h1>
     <p class="clock">
       "{words.clock(game.afternoon)} · Deal {game.afternoon.deal_number() + 1} of {deal_count}"

@@ -3,6 +3,8 @@
 ul { display: flex; gap: 0.6rem; margin: 0.2rem 0; padding: 0; list-style: none }
 li { display: grid; justify-items: center; width: min(4.2rem, 19cqw); color: var(--muted-foreground); line-height: 1.2 }
 b { font-size: 1.4rem }
+footer { display: flex; gap: 0.4rem }
+footer button { padding-inline: min(1rem, 2.5cqw); font-size: min(1rem, 4.8cqw) }
 .medallion { display: grid; width: 3.4rem; margin-bottom: 0.2rem; overflow: hidden; border: 2px solid var(--rule); border-radius: 50%; background: #6c6478 }
 .lit { color: var(--brass) }
 .lit .medallion { border-color: var(--paper); background: var(--brass); box-shadow: 0 0 18px #e9c27a99 }

@@ -20,7 +20,10 @@ pub view DealResult() {
         />
       }
     </ul>
-    <button class="primary" autofocus on.click={game.deal_again()}>"Next deal"</button>
+    <footer>
+      <LookBackButton/>
+      <button class="primary" autofocus on.click={game.deal_again()}>"Next deal"</button>
+    </footer>
   </section>
 }
 
@@ -34,10 +37,17 @@ pub view FinalResult() {
         <Standing seat={seat} points={words.number(real.totals[seat])} is_lit={@winners.has(seat)}/>
       }
     </ul>
-    <button class="primary" on.click={_ = real.start(real.journal.skill)}>
-      "Play another afternoon"
-    </button>
+    <footer>
+      <LookBackButton/>
+      <button class="primary" on.click={_ = real.start(real.journal.skill)}>
+        "Play another afternoon"
+      </button>
+    </footer>
   </section>
+}
+
+view LookBackButton() {
+  <button on.click={game.look_back(game.afternoon.deal_number())}>"Look back"</button>
 }
 
 view Standing(seat: Seat, points: Str, is_lit: Bool) {

@@ -13,8 +13,8 @@ import ./remark { Remark }
 import ./results { DealResult, FinalResult }
 import ./sunlight { Sunbeams, Sunlight }
 
-pub view Room() {
-  <section class="room" aria-label="The card table" tabindex="-1">
+pub view Room(...section) {
+  <section class="room" aria-label="The card table" tabindex="-1" ...>
     <Sunlight key={game.deal_key} schedule={game.board.schedule} round={game.board.round()}/>
     <Sunbeams hour={game.afternoon.deal_number() + 1}/>
     // The cat is drawn first, so that he lies behind whatever has to be read.

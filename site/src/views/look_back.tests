@@ -1,0 +1,113 @@
+import test_tabs { BrowserTab, css, role }
+import ../driver {
+  after_deals, bribed_sample, labels, look_back, open_game, sample_after, second_deal, table_rows,
+}
+
+with test_tabs
+
+fn hand_of(tab: BrowserTab, seat: Seat) -> List<Text> {
+  labels(tab, ".look .seat-{seat} li", inner: "svg")
+}
+
+fn lights(tab: BrowserTab) -> List<Text> { tab.texts(css(".look .light-name")) }
+
+// Returns each marked card, with its owner and its mark.
+fn marks(tab: BrowserTab) -> List<Text> {
+  var found = List<Text>()
+  for seat in all_seats {
+    for at, card in hand_of(tab, seat) {
+      for mark in tab.texts(css(".look .seat-{seat} li:nth-of-type({at + 1}) .mark")) {
+        found.push("{words.name_of(seat)}: {card}: {mark}")
+      }
+    }
+  }
+
+  found
+}
+
+test "a look opens before the predictions, with the hands as they were dealt" {
+  tab = open_game(after_deals(3, 1))
+  tab.click("Look back")
+  expect tab.texts(css(".step > *")) == ["Before predictions", "The hands as dealt. You will lead."]
+  expect lights(tab) == ["Emerald", "Sapphire", "Ruby", "Amber"]
+  expect hand_of(tab, 1) == [
+    "Red 1, red ink", "Green 1, gold ink", "Blue 1, blue ink", "Blue 3, blue ink",
+    "Blue 4, blue ink",
+  ]
+  expect tab.count(css(".face")) == 20 and marks(tab) == [] and tab.texts(css(".tally")) == []
+}
+
+test "a round shows every hand in its light, with its marks and the tallies after it" {
+  tab = open_game(after_deals(3, 1))
+  look_back(tab, 1, round: 2)
+  expect lights(tab) == ["Amber", "Emerald", "Sapphire", "Ruby"]
+  expect all_seats.map(seat => hand_of(tab, seat).join("; ")) == [
+    "Gold 4, gold ink; Gold 2, green ink; Gold 5, green ink; Green 2, blue ink",
+    "Green 1, gold ink; Blue 1, blue ink; Blue 3, blue ink; Blue 4, blue ink",
+    "Red 3, red ink; Red 4, red ink; Blue 1, green ink; Blue 5, blue ink",
+    "Red 5, red ink; Red 2, gold ink; Red 3, gold ink; Gold 3, green ink",
+  ]
+  expect marks(tab) == [
+    "You: Gold 4, gold ink: Played",
+    "Odile: Green 1, gold ink: Played",
+    "Barnaby: Red 4, red ink: Won",
+    "Barnaby: Blue 1, green ink: ×",
+    "Barnaby: Blue 5, blue ink: ×",
+    "Wren: Red 3, gold ink: Led",
+  ]
+  expect tab.texts(css(".tally")) == ["Won 0 of 2", "Won 0 of 0", "Won 1 of 2", "Won 1 of 2"]
+  expect table_rows(tab, ".schedule")[1] == "2 Amber Emerald Sapphire Ruby"
+}
+
+test "a bribe is told of at its own step, and its shade doesn't reach back" {
+  tab = open_game(bribed_sample())
+  expect tab.texts(css(".result li")) == ["You −7", "Odile +5", "Barnaby −4", "Wren −2"]
+  look_back(tab, 1, round: 1)
+  expect lights(tab) == ["Emerald", "Sapphire", "Ruby", "Amber"] and tab.count(css(".bribed")) == 0
+  tab.click("Next")
+  expect tab.texts(css(".bribed")) == ["You bribed the cat for Sapphire."]
+  expect lights(tab) == ["Amber", "Emerald", "Shade", "Ruby"]
+  tab.click("Next")
+  expect lights(tab)[3] == "Shade" and tab.count(css(".bribed, .seat-3 .barred")) == 0
+  expect hand_of(tab, 3) == ["Red 5, red ink", "Gold 2, gold ink", "Green 3, green ink"]
+}
+
+test "each step is announced, and the steps stop at both ends" {
+  tab = open_game(after_deals(3, 1))
+  look_back(tab, 1)
+  expect tab.is_focused(css(".step")) and tab.is_disabled("Previous")
+  tab.press_in("Previous", "enter")
+  expect tab.has_text(role(:status), "Before predictions")
+  for _ in 0..6 { tab.press_in("Next", "enter") }
+  expect tab.texts(css("[role=status].step > *"))
+    == ["Round 5 of 5", "Wren led. Wren wins with the gold 2."]
+  expect tab.is_disabled("Next") and tab.is_focused("Next")
+  expect tab.texts(css(".tally")) == ["Won 0 of 2", "Won 0 of 0", "Won 2 of 2", "Won 3, 1 over"]
+  tab.click("Previous")
+  expect tab.is_visible("Round 4 of 5")
+}
+
+fn offered(tab: BrowserTab) -> List<Int> {
+  [1, 2, 3, 4].filter(deal => tab.is_visible("Look back at deal {deal}"))
+}
+
+test "just the scored deals have Look back in their rows" {
+  (game, deals) = each((sample_after(25), 0), (second_deal(), 1), (after_deals(3, 4), 4))
+  tab = open_game(game)
+  expect offered(tab) == [1, 2, 3, 4][..deals]
+  for deal in offered(tab) {
+    tab.click(css(".scores tbody tr:nth-of-type({deal}) button"))
+    expect tab.is_visible("Looking back at deal {deal}") and hand_of(tab, 2).size == 4 + deal
+    tab.click("Next")
+  }
+}
+
+test "the panel that ends a deal or an afternoon looks back at the last deal" {
+  deals = each(2, 4)
+  tab = open_game(after_deals(3, deals))
+  tab.click("Look back")
+  expect tab.is_visible("Looking back at deal {deals}")
+  tab.click("Back to the afternoon")
+  expect tab.count(css(".result")) == 1 and tab.count(css(".open-hand")) == 0
+  expect tab.is_focused(if deals == 4 { css(".room") } else { "Next deal" })
+}
