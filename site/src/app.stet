@@ -7,7 +7,7 @@ import ./rules/seats { you }
 import ./sound
 import ./views/glass_table { GlassTable }
 import ./views/hand { Hand }
-import ./views/look_back { LookBack }
+import ./views/look_back { LookBack, step_by_key }
 import ./views/masthead { Masthead }
 import ./views/room { Room }
 import ./views/save_notices { SaveNotices }
@@ -40,7 +40,7 @@ claim before real.save(next) {
 }
 
 view Page() {
-  <div class="page dark">
+  <div class="page dark" on.keydown={step_by_key(event)}>
     <Masthead/>
     <main>
       <SaveNotices/>

@@ -1,5 +1,6 @@
 // A scored deal with its cards turned over, one step at a time.
 import icons { Icon }
+import widgets/shortcuts
 import ../game
 import ../past_deal { PastDeal, Step }
 import ../rules/seats { Seat, all_seats }
@@ -8,6 +9,19 @@ import ./detour_bar { DetourBar }
 import ./emblem { LightName, tint_of }
 import ./open_hand { OpenHand }
 import ./portrait { Portrait }
+
+// Each command's id is the number of steps that it takes.
+const step_keys: List<shortcuts.Command<Int>> = [
+  shortcuts.Command { id: -1, label: "Previous", keys: "left" },
+  shortcuts.Command { id: 1, label: "Next", keys: "right" },
+]
+
+var listener = shortcuts.Listener()
+
+// The whole page hears keys for this, so that they work wherever the focus is.
+pub fn step_by_key(key: KeyEvent) {
+  if game.is_looking and @listener.press(key, step_keys) is some(steps) { game.step_by(steps) }
+}
 
 pub view LookBack(past: PastDeal, step: Step) {
   // On a phone, the scores that lead here are far down the page.

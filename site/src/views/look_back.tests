@@ -87,6 +87,21 @@ test "each step is announced, and the steps stop at both ends" {
   expect tab.is_visible("Round 4 of 5")
 }
 
+test "the arrow keys step wherever the focus is, but not behind a dialog or with Alt" {
+  tab = open_game(after_deals(3, 1))
+  tab.press_in("Look back", "enter")
+  for key in ["left", "right", "right", "alt+right"] { tab.press(key) }
+  expect tab.is_visible("Round 2 of 5")
+  tab.click("How to play")
+  tab.press("right")
+  tab.press("escape")
+  tab.press("left")
+  expect tab.is_visible("Round 1 of 5")
+  tab.click("Back to the afternoon")
+  tab.press("right")
+  expect tab.count(css(".look")) == 0
+}
+
 fn offered(tab: BrowserTab) -> List<Int> {
   [1, 2, 3, 4].filter(deal => tab.is_visible("Look back at deal {deal}"))
 }
