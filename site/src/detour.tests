@@ -1,0 +1,98 @@
+// What the real afternoon does while the player is on a detour.
+import json
+import test_tabs { BrowserTab, css, role, wait }
+import ./driver {
+  after_deals, bribed_sample, labels, look_back, open_game, sample_after, saved_game, second_deal,
+  wait_for_turn,
+}
+import ./journal { Journal }
+
+with test_tabs
+
+fn make_detour(tab: BrowserTab, deal: Int = 1) {
+  look_back(tab, deal, round: 2)
+  expect shows_rivals_cards(tab)
+}
+
+fn shows_rivals_cards(tab: BrowserTab) -> Bool { tab.count(css(".open-hand li")) > 0 }
+
+fn is_on_detour(tab: BrowserTab) -> Bool {
+  tab.is_visible("Back to the afternoon") or shows_rivals_cards(tab)
+}
+
+test "the real afternoon waits, and resumes on going back or on a reload" {
+  tab = open_game(second_deal())
+  make_detour(tab)
+  wait(1m)
+  expect saved_game(tab) == second_deal() and tab.stored_keys(:local) == ["afternoon"]
+  if each(true, false) { tab.click("Back to the afternoon") } else { tab.reload() }
+  expect not is_on_detour(tab)
+  wait_for_turn(tab)
+  expect labels(tab, ".played li", inner: "svg")[0].ends_with(" 5, green ink")
+  expect tab.count(css(".played .seat-1 .led")) == 1
+  expect saved_game(tab) == after_deals(3, 2).first(31)
+}
+
+test "going back shows the newest game, even one that this tab didn't hear of" {
+  tab = open_game(second_deal())
+  make_detour(tab)
+  seen = tab.texts(css("main"))
+  tab.store(:local, "afternoon", json.encode(after_deals(3, 3)), is_heard: each(true, false))
+  expect tab.texts(css("main")) == seen
+  tab.click("Back to the afternoon")
+  expect tab.is_visible("4:00 pm · Deal 3 of 4") and tab.is_visible("Next deal")
+}
+
+fn damaged_at(count: Size) -> Text {
+  var journal = second_deal()
+  journal.moves[count] = :predict([])
+  json.encode(journal)
+}
+
+test "a detour closes for good once its deal isn't a scored deal of the save" {
+  tab = open_game(second_deal())
+  make_detour(tab)
+  save: Text? = each(
+    some(json.encode(Journal { seed: 4 })),
+    some(json.encode(after_deals(4, 2))),
+    some(json.encode(Journal { seed: 3 })),
+    some(json.encode(sample_after(25))),
+    some(json.encode(bribed_sample())),
+    some(damaged_at(20)),
+    none,
+  )
+  tab.store(:local, "afternoon", save)
+  expect not is_on_detour(tab) and tab.count(css(".room")) == 1
+  tab.store(:local, "afternoon", json.encode(second_deal()))
+  expect not is_on_detour(tab)
+}
+
+test "damage that spares the deal leaves a detour open, and isn't saved over meanwhile" {
+  tab = open_game(second_deal())
+  make_detour(tab)
+  (text, notices) = each((damaged_at(26), 1), (Text("not a game"), 0))
+  tab.store(:local, "afternoon", text)
+  wait(1m)
+  expect shows_rivals_cards(tab) and tab.count(role(:alert)) == notices
+  expect tab.stored(:local, "afternoon") == text
+}
+
+test "a tab that has fallen behind doesn't open a deal that's being played again" {
+  tab = open_game(after_deals(3, 1))
+  tab.store(:local, "afternoon", json.encode(sample_after(7)), is_heard: false)
+  tab.click("Look back")
+  expect not is_on_detour(tab) and tab.is_visible("1:12 pm · Deal 1 of 4")
+}
+
+test "New afternoon warns of the real game, and ends the detour" {
+  (game, is_unfinished) = each((after_deals(3, 1), true), (after_deals(3, 4), false))
+  tab = open_game(game)
+  make_detour(tab)
+  tab.click("New afternoon")
+  expect tab.is_visible("This ends the afternoon that you’re playing.") == is_unfinished
+  tab.click("Cancel")
+  expect is_on_detour(tab) and saved_game(tab) == game
+  tab.click("New afternoon")
+  tab.click("Deal the cards")
+  expect not is_on_detour(tab) and saved_game(tab).moves == [] and tab.is_visible("Predict")
+}
