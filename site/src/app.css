@@ -7,7 +7,9 @@ aside { display: grid; align-content: start; gap: 0.6rem; padding-bottom: 0.6rem
 /* The tables go below the hand, and the room leaves space for the first to show. */
 @media (max-width: 62rem) {
   .page { display: block; padding: 0 0.5rem }
-  main { display: block; height: auto }
+
+  /* With no box of its own to stay in, a try's bar sticks to the window all the way down. */
+  main { display: contents }
   main > :global(.room) { height: clamp(23rem, 100svh - 24rem, 33rem) }
   aside { grid-template-columns: repeat(auto-fit, minmax(min(23rem, 100%), 1fr)); align-items: start }
 }

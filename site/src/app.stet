@@ -13,6 +13,7 @@ import ./views/room { Room }
 import ./views/save_notices { SaveNotices }
 import ./views/schedule_table { ScheduleTable }
 import ./views/score_sheet { ScoreSheet }
+import ./views/try_bar { TryBar }
 
 // The rivals' moves are saved only in the very journal that they were chosen for.
 claim before Journal.record(journal, move) {
@@ -44,8 +45,14 @@ view Page() {
     <Masthead/>
     <main>
       <SaveNotices/>
+      // A try has a room of its own, so no hint, offer or chosen number passes to the real one.
       match game.detour {
         some(:look(past, step)) => <LookBack key={game.looks_opened} past={past} step={step}/>
+        some(:second_try(_)) => {
+          <TryBar/>
+          <Room/>
+          <Hand/>
+        }
         none => {
           // When a detour ends, the room takes the focus, unless its panel does.
           <Room autofocus={game.looks_opened > 0}/>

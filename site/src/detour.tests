@@ -1,17 +1,19 @@
 // What the real afternoon does while the player is on a detour.
 import json
-import test_tabs { BrowserTab, css, role, wait }
+import test_tabs { BrowserTab, css, open_tab, role, wait }
 import ./driver {
   after_deals, bribed_sample, labels, look_back, open_game, sample_after, saved_game, second_deal,
-  wait_for_turn,
+  wait_for_turn, held, play_rounds, playable, status, try_again,
 }
 import ./journal { Journal }
 
 with test_tabs
 
-fn make_detour(tab: BrowserTab, deal: Int = 1) {
-  look_back(tab, deal, round: 2)
-  expect shows_rivals_cards(tab)
+// Each test that calls this runs twice: with a look at the first deal, and with a try of it.
+fn make_detour(tab: BrowserTab) {
+  look_back(tab, 1, round: 2)
+  if each(false, true) { tab.click("Try again from here") }
+  expect is_on_detour(tab)
 }
 
 fn shows_rivals_cards(tab: BrowserTab) -> Bool { tab.count(css(".open-hand li")) > 0 }
@@ -43,6 +45,51 @@ test "going back shows the newest game, even one that this tab didn't hear of" {
   expect tab.is_visible("4:00 pm · Deal 3 of 4") and tab.is_visible("Next deal")
 }
 
+test "another tab plays on during a try, and neither disturbs the other" {
+  set_time_limit(2m)
+  first = open_game(after_deals(3, 2).first(31))
+  second = open_tab("/")
+  try_again(first, 1, round: 1)
+
+  // The real rivals move while the try's are pausing.
+  first.click("Gold 2, red ink")
+  wait(300ms)
+  second.click(playable(second)[0])
+  wait(500ms)
+  expect status(first) == "Gold was led. Barnaby is thinking…"
+  wait_for_turn(first)
+  seen = first.texts(css("main, .schedule"))
+  play_rounds(second, 5)
+  expect saved_game(first) == after_deals(3, 2) and first.texts(css("main, .schedule")) == seen
+  first.click("Back to the afternoon")
+  expect first.is_visible("3:00 pm · Deal 2 of 4") and first.is_visible("Next deal")
+
+  try_again(first, 1, round: 2)
+  second.click("New afternoon")
+  second.click("Deal the cards")
+  expect not is_on_detour(first) and first.is_visible("Predict") and held(first) == held(second)
+}
+
+test "a try's pause doesn't end in a move of the real afternoon" {
+  tab = open_game(second_deal())
+  try_again(tab, 1, round: 1)
+  tab.click("Gold 2, red ink")
+  wait(600ms)
+  tab.click("Back to the afternoon")
+  wait(1300ms)
+  expect saved_game(tab) == second_deal()
+  wait(200ms)
+  expect saved_game(tab) == after_deals(3, 2).first(29)
+}
+
+test "a try's offer doesn't become a real one, even if the save goes back to that very turn" {
+  tab = open_game(second_deal())
+  try_again(tab, 1, round: 2)
+  tab.click("Bribe the cat")
+  tab.store(:local, "afternoon", json.encode(sample_after(7)))
+  expect not is_on_detour(tab) and not tab.is_visible("Keep my sardine")
+}
+
 fn damaged_at(count: Size) -> Text {
   var journal = second_deal()
   journal.moves[count] = :predict([])
@@ -50,6 +97,7 @@ fn damaged_at(count: Size) -> Text {
 }
 
 test "a detour closes for good once its deal isn't a scored deal of the save" {
+  set_time_limit(2m)
   tab = open_game(second_deal())
   make_detour(tab)
   save: Text? = each(
@@ -73,7 +121,7 @@ test "damage that spares the deal leaves a detour open, and isn't saved over mea
   (text, notices) = each((damaged_at(26), 1), (Text("not a game"), 0))
   tab.store(:local, "afternoon", text)
   wait(1m)
-  expect shows_rivals_cards(tab) and tab.count(role(:alert)) == notices
+  expect is_on_detour(tab) and tab.count(role(:alert)) == notices
   expect tab.stored(:local, "afternoon") == text
 }
 

@@ -73,6 +73,11 @@ pub fn look_back(tab: BrowserTab, deal: Int, round: Int = 0) {
   for _ in 0..round { tab.click("Next") }
 }
 
+pub fn try_again(tab: BrowserTab, deal: Int, round: Int = 0) {
+  look_back(tab, deal, round: round)
+  tab.click("Try again from here")
+}
+
 // Returns each row of a table, with a space between its cells. That leaves out any row's button.
 pub fn table_rows(tab: BrowserTab, table: Str) -> List<Text> {
   List.filled_by(tab.count(css("{table} tbody tr")), at => {

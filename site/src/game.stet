@@ -7,12 +7,14 @@ import ./rules/afternoon { Move }
 import ./rules/cards { Card }
 import ./rules/glass { Pane }
 import ./rules/seats { you }
+import ./second_try { SecondTry }
 
-pub type Detour = look(past: PastDeal, step: Step)
+pub type Detour = look(past: PastDeal, step: Step) | second_try(SecondTry)
 
 fn Detour.past(self) -> PastDeal {
   match self {
     :look(past, _) => past
+    :second_try(attempt) => attempt.past
   }
 }
 
@@ -33,6 +35,7 @@ task forget_lapsed_detour {
 
 pub live journal: Journal = match @detour {
   some(:look(past, step)) => past.table_at(step)
+  some(:second_try(attempt)) => attempt.journal
   none => real.journal
 }
 
@@ -62,6 +65,10 @@ pub fn step_by(steps: Int) {
   }
 }
 
+pub fn try_again() {
+  if @detour is some(:look(past, step)) { @begun = :second_try(SecondTry(past, step)) }
+}
+
 pub fn go_back() {
   real.catch_up()
   @begun = none
@@ -71,8 +78,15 @@ pub fn go_back() {
 fn make(move: Move) -> ignorable Bool {
   match @detour {
     some(:look(_, _)) => false
+    some(:second_try(attempt)) => make_in_try(attempt, move)
     none => real.make(move)
   }
+}
+
+fn make_in_try(take attempt: SecondTry, move: Move) -> Bool {
+  if not attempt.record(move) { return false }
+  @begun = :second_try(attempt)
+  true
 }
 
 pub fn predict(wins: Size) { make(@journal.predictions_with(wins)) }

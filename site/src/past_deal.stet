@@ -6,6 +6,7 @@ import ./rules/board { Trick }
 import ./rules/cards { Card }
 import ./rules/deal { Deal }
 import ./rules/glass { Light, Pane }
+import ./rules/scoring { Outcome }
 import ./rules/seats { Seat }
 
 // Step 0 is before the predictions, and any other is the round with that number.
@@ -25,6 +26,8 @@ pub fn PastDeal.find(real: Journal, number: Size) -> PastDeal? {
 pub fn PastDeal.number(self) -> Size { @journal.replay().deal_number() }
 
 pub fn PastDeal.last_step(self) -> Step { @journal.replay().deal.board.rounds }
+
+pub fn PastDeal.outcome(self, seat: Seat) -> Outcome { @journal.replay().results()[@number()][seat] }
 
 fn is_at(then: Afternoon, number: Size, step: Step) -> Bool {
   deal = then.deal

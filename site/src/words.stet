@@ -104,6 +104,10 @@ pub fn deal_headline(outcome: Outcome) -> Text {
   if outcome.won > outcome.predicted { "That’s {off_by} too many" } else { "That’s {off_by} short" }
 }
 
+pub fn try_headline(tried: Outcome, at_table: Outcome) -> Text {
+  "Second try: {signed(tried.points())}. At the table: {signed(at_table.points())}."
+}
+
 pub fn final_headline(winners: [Seat]) -> Text {
   match winners {
     [seat] if seat == you => "The afternoon is yours!"

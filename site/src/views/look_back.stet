@@ -45,6 +45,7 @@ pub view LookBack(past: PastDeal, step: Step) {
         <button aria-disabled={step == past.last_step()} on.click={game.step_by(1)}>
           "Next"<Icon name={icons.arrow_right}/>
         </button>
+        <button class="primary" on.click={game.try_again()}>"Try again from here"</button>
       </div>
     </header>
     for seat in all_seats { <SeatAtStep past={past} step={step} seat={seat}/> }

@@ -1,5 +1,6 @@
 .result { animation: appear 0.9s }
 .result h2 { font-size: 1.35rem }
+.tried h2 { font-size: min(1.35rem, 5.4cqw) }
 ul { display: flex; gap: 0.6rem; margin: 0.2rem 0; padding: 0; list-style: none }
 li { display: grid; justify-items: center; width: min(4.2rem, 19cqw); color: var(--muted-foreground); line-height: 1.2 }
 b { font-size: 1.4rem }

@@ -1,7 +1,9 @@
-// The panels that end a deal and an afternoon.
+// The panels that end a deal, a second try and an afternoon.
 import ../game
+import ../past_deal { PastDeal }
 import ../real
 import ../rules/afternoon { front_runners }
+import ../rules/scoring { Outcome }
 import ../rules/seats { Seat, all_seats, you }
 import ../words
 import ./portrait { Portrait }
@@ -11,20 +13,34 @@ pub view DealResult() {
 
   <section class="panel result" aria-label="This deal’s result">
     <h2>{words.deal_headline(outcomes[you])}</h2>
-    <ul>
-      for seat in all_seats {
-        <Standing
-          seat={seat}
-          points={words.signed(outcomes[seat].points())}
-          is_lit={outcomes[seat].is_exact()}
-        />
-      }
-    </ul>
+    <DealPoints outcomes={outcomes}/>
     <footer>
       <LookBackButton/>
       <button class="primary" autofocus on.click={game.deal_again()}>"Next deal"</button>
     </footer>
   </section>
+}
+
+pub view TryResult(past: PastDeal) {
+  outcomes = game.afternoon.results().last() else return
+
+  <section class="panel result tried" aria-label="The second try’s result">
+    <h2>{words.try_headline(outcomes[you], past.outcome(you))}</h2>
+    <DealPoints outcomes={outcomes}/>
+    <LookBackButton class="primary" autofocus/>
+  </section>
+}
+
+view DealPoints(outcomes: [Outcome]) {
+  <ul>
+    for seat in all_seats {
+      <Standing
+        seat={seat}
+        points={words.signed(outcomes[seat].points())}
+        is_lit={outcomes[seat].is_exact()}
+      />
+    }
+  </ul>
 }
 
 pub view FinalResult() {
@@ -46,8 +62,8 @@ pub view FinalResult() {
   </section>
 }
 
-view LookBackButton() {
-  <button on.click={game.look_back(game.afternoon.deal_number())}>"Look back"</button>
+view LookBackButton(...button) {
+  <button on.click={game.look_back(game.afternoon.deal_number())} ...>"Look back"</button>
 }
 
 view Standing(seat: Seat, points: Str, is_lit: Bool) {

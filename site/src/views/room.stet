@@ -10,7 +10,7 @@ import ./hint { Hint }
 import ./portrait { Portrait }
 import ./prediction { Prediction }
 import ./remark { Remark }
-import ./results { DealResult, FinalResult }
+import ./results { DealResult, FinalResult, TryResult }
 import ./sunlight { Sunbeams, Sunlight }
 
 pub view Room(...section) {
@@ -26,6 +26,8 @@ pub view Room(...section) {
     <div class="center">
       if game.stage == :predicting {
         <Prediction key={game.deal_key}/>
+      } else if game.detour is some(:second_try(attempt)) {
+        if game.stage == :scored { <TryResult past={attempt.past}/> }
       } else if game.afternoon.is_over() {
         <FinalResult/>
       } else if game.stage == :scored {
