@@ -2,6 +2,8 @@
 
 main { display: flex; flex-direction: column; height: calc(100dvh - 3.2rem); min-height: min-content }
 main > :global(.room) { flex: 1 }
+/* The cat's offer keeps below any rivals' cards. */
+main:has(> :global(.their-cards)) { --offer-top: 11.6rem }
 aside { display: grid; align-content: start; gap: 0.6rem; padding-bottom: 0.6rem }
 
 /* The tables go below the hand, and the room leaves space for the first to show. */

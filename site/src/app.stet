@@ -48,8 +48,8 @@ view Page() {
       // A try has a room of its own, so no hint, offer or chosen number passes to the real one.
       match game.detour {
         some(:look(past, step)) => <LookBack key={game.looks_opened} past={past} step={step}/>
-        some(:second_try(_)) => {
-          <TryBar/>
+        some(:second_try(attempt)) => {
+          <TryBar attempt={attempt}/>
           <Room/>
           <Hand/>
         }

@@ -12,8 +12,12 @@ with test_tabs
 // Each test that calls this runs twice: with a look at the first deal, and with a try of it.
 fn make_detour(tab: BrowserTab) {
   look_back(tab, 1, round: 2)
-  if each(false, true) { tab.click("Try again from here") }
-  expect is_on_detour(tab)
+  if each(false, true) {
+    tab.click("Try again from here")
+    tab.click("Show their cards")
+  }
+
+  expect shows_rivals_cards(tab)
 }
 
 fn shows_rivals_cards(tab: BrowserTab) -> Bool { tab.count(css(".open-hand li")) > 0 }
@@ -65,6 +69,7 @@ test "another tab plays on during a try, and neither disturbs the other" {
   expect first.is_visible("3:00 pm · Deal 2 of 4") and first.is_visible("Next deal")
 
   try_again(first, 1, round: 2)
+  first.click("Show their cards")
   second.click("New afternoon")
   second.click("Deal the cards")
   expect not is_on_detour(first) and first.is_visible("Predict") and held(first) == held(second)
@@ -121,7 +126,7 @@ test "damage that spares the deal leaves a detour open, and isn't saved over mea
   (text, notices) = each((damaged_at(26), 1), (Text("not a game"), 0))
   tab.store(:local, "afternoon", text)
   wait(1m)
-  expect is_on_detour(tab) and tab.count(role(:alert)) == notices
+  expect shows_rivals_cards(tab) and tab.count(role(:alert)) == notices
   expect tab.stored(:local, "afternoon") == text
 }
 

@@ -27,7 +27,9 @@ pub fn PastDeal.number(self) -> Size { @journal.replay().deal_number() }
 
 pub fn PastDeal.last_step(self) -> Step { @journal.replay().deal.board.rounds }
 
-pub fn PastDeal.outcome(self, seat: Seat) -> Outcome { @journal.replay().results()[@number()][seat] }
+pub fn PastDeal.outcome(self, seat: Seat) -> Outcome {
+  @journal.replay().results()[@number()][seat]
+}
 
 fn is_at(then: Afternoon, number: Size, step: Step) -> Bool {
   deal = then.deal
@@ -76,7 +78,7 @@ pub fn PastDeal.holding(self, step: Step, seat: Seat) -> Holding {
   panic("every seat played in every round of a scored deal")
 }
 
-fn held_in(deal: Deal, seat: Seat) -> Holding {
+pub fn held_in(deal: Deal, seat: Seat) -> Holding {
   Holding { light: deal.board.light_on(seat), hand: deal.hands[seat] }
 }
 

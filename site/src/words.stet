@@ -62,7 +62,10 @@ pub fn step_title(step: Size, rounds: Size) -> Text {
 
 // Sums up a step of a look back, from the board as it was dealt or with a round's four cards.
 pub fn step_summary(board: Board) -> Text {
-  if board.plays.is_empty() { return "The hands as dealt. {name_of(board.leader)} will lead." }
+  if board.plays.is_empty() {
+    return "The hands as dealt. {name_of(board.leader)} will lead."
+  }
+
   "{name_of(board.leader)} led. {verdict(board.plays)}"
 }
 

@@ -24,7 +24,7 @@
 
 /* Where the tables are beside the room, it lies over the room, and leaves the schedule to be read. */
 @media (width > 62rem) {
-  .offer { margin: clamp(0.5rem, 100dvh - 31rem, 6rem) calc(max(var(--edge), 50vw - 54rem) + 26rem) auto auto }
+  .offer { margin: clamp(0.5rem, 100dvh - 31rem, var(--offer-top, 6rem)) calc(max(var(--edge), 50vw - 54rem) + 26rem) auto auto }
 }
 
 @media (max-width: 26rem) {
