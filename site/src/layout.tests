@@ -184,6 +184,57 @@ test "a step of a look back has its 32 cards and its buttons in view, however it
   expect not tab.overflows_horizontally(css("html, .ink-tag, .caption, main button"))
 }
 
+test "a try's warning stays in view, when the page is scrolled and when the cat's offer is open" {
+  set_time_limit(2m)
+  (width, height) = each((360, 640), (800, 1100), (1000, 640), (1366, 768))
+  window = BoundingBox { x: 0.0, y: 0.0, width: F64(width), height: F64(height) }
+  tab = open_game(after_deals(3, 4))
+  tab.set_reduced_motion(true)
+  tab.resize(width, height)
+  driver.try_again(tab, 4, round: 1)
+  warning = css(".detour-bar p")
+  tab.click("Show their cards")
+  expect not tab.overflows_horizontally(css("html, .ink-tag, .detour-bar"))
+  tab.scroll_by(css("html"), 0.0, 2000.0)
+  expect tab.bounding_boxes(css(".detour-bar > *")).all(part => is_inside(part, window))
+  tab.click("Bribe the cat")
+  expect not tab.bounding_box(warning).overlaps(tab.bounding_box(css(".offer")))
+}
+
+test "a try's cards fit a phone, and its result is whole on a small one" {
+  set_time_limit(2m)
+  tab = open_game(after_deals(3, 4))
+  tab.set_reduced_motion(true)
+  tab.resize(360, 640)
+  driver.try_again(tab, 4, round: 1)
+  expect tab.bounding_boxes(css(".hand li")).all(card => card.y + card.height <= 640.0)
+  tab.resize(320, 568)
+  driver.try_again(tab, 4, round: 8)
+  driver.play_rounds(tab, 1)
+  expect tab.is_visible("Second try: −6. At the table: −6.")
+    and cut_off(tab) + collisions(tab) == []
+}
+
+test "a double tap on the way back makes no real move, however far a try has been scrolled" {
+  set_time_limit(2m)
+  game = after_deals(3, 1)
+  tab = open_game(game)
+  tab.set_reduced_motion(true)
+  tab.resize(360, 640)
+  next_deal = tab.bounding_box(css(".result .primary"))
+  for above in [20.0, 0.0, -20.0, -40.0, -60.0] {
+    driver.try_again(tab, 1)
+    tab.scroll_by(css("html"), 0.0, next_deal.y - above)
+    tab.point_at("Back to the afternoon", 10.0, 10.0)
+    for _ in 0..2 {
+      tab.pointer_down()
+      tab.pointer_up()
+    }
+
+    expect driver.saved_game(tab) == game and tab.is_visible("Next deal")
+  }
+}
+
 fn is_inside(inner: BoundingBox, outer: BoundingBox) -> Bool {
   outer.x <= inner.x
     and inner.x + inner.width <= outer.x + outer.width
