@@ -61,5 +61,16 @@ view Rules() {
       <b>"Hurry "</b>
       "skips the pauses up to your next turn, or to the deal’s result. Your rivals play just the same."
     </li>
+    <li>
+      <b>"Look back "</b>
+      "at any scored deal, from the scores or the panel that ends it, to see all four hands. "
+      "Step through its rounds with Previous and Next, or the arrow keys."
+    </li>
+    <li>
+      <b>"Try again from here "</b>
+      "lets you play on from any step, with the hint and the cat, and it doesn’t count. "
+      "Your rivals think just as they did, and “Show their cards” turns their hands over. "
+      "The real game waits until you press “Back to the afternoon”."
+    </li>
   </ul>
 }

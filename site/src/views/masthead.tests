@@ -38,7 +38,15 @@ test "the rules explain both marks in the schedule" {
 test "the rules explain the controls that aren't moves" {
   tab = open_sample()
   tab.click("How to play")
-  expect tab.has_text(css(".help"), "Hurry skips the pauses")
+  for phrase in [
+    "Hurry skips the pauses",
+    "Look back at any scored deal",
+    "Try again from here",
+    "Show their cards",
+    "Back to the afternoon",
+  ] {
+    expect tab.has_text(css(".help"), phrase)
+  }
 }
 
 test "starting over warns of a game in progress, and can be canceled" {
