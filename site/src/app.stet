@@ -40,6 +40,11 @@ claim before real.save(next) {
   next.moves.is_empty() or any Journal.record(journal, _) returned true { journal == next }
 }
 
+// The real afternoon only changes by a move of its own or by starting a new one, and it waits while
+// the player looks back or tries again.
+claim never uses real.save except [real.make, real.start]
+claim before real.make(_) { game.detour is none }
+
 view Page() {
   <div class="page dark" on.keydown={step_by_key(event)}>
     <Masthead/>

@@ -21,11 +21,9 @@ fn Detour.past(self) -> PastDeal {
 var begun: Detour? = none
 
 // A detour shows the rivals' cards, so it only lasts while the real afternoon has scored its deal.
-pub live detour = if @begun is some(it) and real.journal.begins_with(it.past().journal) {
-  @begun
-} else {
-  none
-}
+pub live detour = if @begun is some(it) and is_real(it.past()) { @begun } else { none }
+
+fn is_real(past: PastDeal) -> Bool { PastDeal.find(real.journal, past.number) == past }
 
 task forget_lapsed_detour {
   run while @begun is not none and @detour is none

@@ -41,18 +41,47 @@ pub fn Journal.first(self, count: Size) -> Journal {
   Journal { ..self, moves: @moves[..count] }
 }
 
-pub fn Journal.begins_with(self, start: Journal) -> Bool {
-  start.moves.size <= @moves.size and @first(start.moves.size) == start
+// The afternoon as it stood after so many moves.
+pub spec fn Journal.after(self, count: Size) -> Afternoon {
+  require count <= @moves.size
+
+  replayed(@seed, @moves[..count])
 }
 
 // Returns the afternoon before each move, and then after the last.
 pub fn Journal.history(self) -> List<Afternoon> {
   claim result.size == @moves.size + 1
-  claim every count in 0..result.size { result[count] == @first(count).replay() }
+  claim every count in 0..result.size { result[count] == @after(count) }
+  claim is_continuous(result)
 
   var history: List<Afternoon> = [Afternoon(@seed)]
-  for at, move in @moves { history.push(after_move(history[at], move)) }
+  for at, move in @moves {
+    invariant history.size == at + 1 and every count in 0..=at { history[count] == @after(count) }
+    invariant is_continuous(history)
+
+    history.push(after_move(history[at], move))
+  }
+
   history
+}
+
+// Each deal starts without the cat, and only ends by being scored, which is never undone.
+pub spec fn is_continuous(history: [Afternoon]) -> Bool {
+  history.size > 0
+    and rulebook.is_newly_dealt(history[0])
+    and history[0].earlier.is_empty()
+    and every at in 1..history.size { may_follow(history[at - 1], history[at]) }
+}
+
+spec fn may_follow(was: Afternoon, now: Afternoon) -> Bool {
+  if now.earlier.size == was.earlier.size {
+    (not was.deal.board.is_over() or now.deal.board.is_over())
+      and (was.deal.predictions.is_empty() or not now.deal.predictions.is_empty())
+  } else {
+    now.earlier.size == was.earlier.size + 1
+      and was.deal.board.is_over()
+      and rulebook.is_newly_dealt(now)
+  }
 }
 
 // The rules allow each of these moves, after all of those before it.

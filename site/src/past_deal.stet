@@ -1,7 +1,7 @@
 // A scored deal, and what happened at each step of it. Everything here is read from the game as it
 // stood at that moment, since a later bribe changes the schedule.
-import ./journal { Journal }
-import ./rules/afternoon { Afternoon }
+import ./journal { Journal, is_continuous }
+import ./rules/afternoon { Afternoon, Move }
 import ./rules/board { Trick }
 import ./rules/cards { Card }
 import ./rules/deal { Deal }
@@ -12,24 +12,43 @@ import ./rules/seats { Seat }
 // Step 0 is before the predictions, and any other is the round with that number.
 pub type Step = Size
 
-// The journal stops where the deal does, so it holds nothing of a later one.
-pub type PastDeal { pub readonly journal: Journal }
+// The journal stops where the deal does, so it holds nothing of a later one. Deals count from 0.
+pub type PastDeal { pub readonly journal: Journal, pub readonly number: Size }
+  claim has_just_scored(@journal.after(@journal.moves.size), @number)
 
-// Returns none unless that deal has been scored. Deals are counted from 0.
-pub fn PastDeal.find(real: Journal, number: Size) -> PastDeal? {
-  count = try real.history()
-    .find_where(it => { it.deal_number() == number and it.deal.stage() == :scored })
-
-  PastDeal { journal: real.first(count) }
+fn has_just_scored(then: Afternoon, number: Size) -> Bool {
+  then.deal_number() == number and then.deal.board.is_over()
 }
 
-pub fn PastDeal.number(self) -> Size { @journal.replay().deal_number() }
+pub fn PastDeal.find(real: Journal, number: Size) -> PastDeal? {
+  claim if result is some(past) { past.number == number and is_beginning(past.journal, real) }
+
+  // No deal is turned over until it's on the score sheet, and every one that's there can be.
+  claim if real.replay() returns now {
+    if now.results() returns sheet { (result is not none) == (number < sheet.size) }
+  }
+
+  history = real.history()
+  proof scored_deals_ended(history, history.size - 1, number)
+  count = try history.find_where(it => has_just_scored(it, number))
+  PastDeal { journal: real.first(count), number }
+}
+
+pub spec fn is_beginning(start: Journal, whole: Journal) -> Bool {
+  start.seed == whole.seed and start.skill == whole.skill and whole.moves.starts_with(start.moves)
+}
+
+proof fn scored_deals_ended(history: [Afternoon], last: Size, number: Size) {
+  require is_continuous(history) and last < history.size
+  claim (number < history[last].deal_number() or has_just_scored(history[last], number))
+    == any at in 0..=last { has_just_scored(history[at], number) }
+
+  if last > 0 { scored_deals_ended(history, last - 1, number) }
+}
 
 pub fn PastDeal.last_step(self) -> Step { @journal.replay().deal.board.rounds }
 
-pub fn PastDeal.outcome(self, seat: Seat) -> Outcome {
-  @journal.replay().results()[@number()][seat]
-}
+pub fn PastDeal.outcome(self, seat: Seat) -> Outcome { @journal.replay().results()[@number][seat] }
 
 fn is_at(then: Afternoon, number: Size, step: Step) -> Bool {
   deal = then.deal
@@ -37,25 +56,48 @@ fn is_at(then: Afternoon, number: Size, step: Step) -> Bool {
     and step == (if deal.predictions.is_empty() { 0 } else { deal.board.round() + 1 })
 }
 
+// The afternoon stood at that step of this deal, just before the move with that position.
+spec fn PastDeal.was_at(self, at: Size, step: Step) -> Bool {
+  at <= @journal.moves.size and is_at(@journal.after(at), @number, step)
+}
+
 // Returns the game as that step first waited for the player, which is before any bribe in it.
 pub fn PastDeal.start_of(self, step: Step) -> Journal {
-  number = @number()
-  count = @journal.history().find_where(it => is_at(it, number, step) and it.deal.waits_for_you())
+  claim is_beginning(result, @journal) and @was_at(result.moves.size, step)
+  claim @journal.after(result.moves.size).deal.waits_for_you()
+
+  // A bribe from this step is undone, and the deal's first step has no shade.
+  claim every at in 0..result.moves.size {
+    not (@was_at(at, step) and @journal.after(at).deal.waits_for_you())
+  }
+
+  claim if step == 0 {
+    @journal.after(result.moves.size).deal.board.schedule.nap is none
+  }
+
+  count = @journal.history().find_where(it => is_at(it, @number, step) and it.deal.waits_for_you())
   @journal.first(count else panic("every step waits for the player"))
 }
 
 // Returns the game with that round's four cards on the table, or for step 0 as it was dealt.
 pub fn PastDeal.table_at(self, step: Step) -> Journal {
+  claim is_beginning(result, @journal) and @was_at(result.moves.size, step)
+  claim step == 0 or @journal.after(result.moves.size).deal.board.plays.size == 4
+
   if step == 0 { return @start_of(0) }
-  number = @number()
-  count = @journal.history().find_where(it => is_at(it, number, step) and it.deal.board.is_full())
+  count = @journal.history().find_where(it => is_at(it, @number, step) and it.deal.board.is_full())
   @journal.first(count else panic("every round of a scored deal was finished"))
 }
 
 pub fn PastDeal.bribe_at(self, step: Step) -> Pane? {
-  (number, history) = (@number(), @journal.history())
+  claim match result {
+    some(pane) => any at, move in @journal.moves { @was_at(at, step) and move == :bribe(pane) }
+    none => every at, move in @journal.moves { not (@was_at(at, step) and move is :bribe(_)) }
+  }
+
+  history = @journal.history()
   for at, move in @journal.moves {
-    if move is :bribe(pane) and is_at(history[at], number, step) { return pane }
+    if move is :bribe(pane) and is_at(history[at], @number, step) { return pane }
   }
 
   none
@@ -65,10 +107,23 @@ pub fn PastDeal.bribe_at(self, step: Step) -> Pane? {
 pub data Holding { light: Light, hand: List<Card>, barred: List<Card> = [], played: Card? = none }
 
 pub fn PastDeal.holding(self, step: Step, seat: Seat) -> Holding {
+  claim if step == 0 {
+    result.light != :shade
+      and result.played is none
+      and result.barred.is_empty()
+      and any at in 0..=@journal.moves.size {
+        @was_at(at, 0) and result.hand == @journal.after(at).deal.hands[seat]
+      }
+  } else {
+    any at, move in @journal.moves {
+      @was_at(at, step) and shows_turn(result, @journal.after(at).deal, seat, move)
+    }
+  }
+
   if step == 0 { return held_in(@start_of(0).replay().deal, seat) }
-  (number, history) = (@number(), @journal.history())
+  history = @journal.history()
   for at, move in @journal.moves {
-    if move is :play(player, played) and player == seat and is_at(history[at], number, step) {
+    if move is :play(player, played) and player == seat and is_at(history[at], @number, step) {
       deal = history[at].deal
       barred = deal.hands[seat].filter(card => not deal.choices(seat).has(card))
       return Holding { ..held_in(deal, seat), barred, played }
@@ -76,6 +131,17 @@ pub fn PastDeal.holding(self, step: Step, seat: Seat) -> Holding {
   }
 
   panic("every seat played in every round of a scored deal")
+}
+
+// It has the seat's light and hand as they were, and bars just the cards that the rules refused.
+spec fn shows_turn(shown: Holding, deal: Deal, seat: Seat, move: Move) -> Bool {
+  played = shown.played else return false
+  move == :play(seat, played)
+    and shown.light == deal.board.light_on(seat)
+    and shown.hand == deal.hands[seat]
+    and every card: Card {
+      shown.barred.has(card) == (shown.hand.has(card) and not deal.choices(seat).has(card))
+    }
 }
 
 pub fn held_in(deal: Deal, seat: Seat) -> Holding {

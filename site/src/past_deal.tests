@@ -94,7 +94,7 @@ test "every step of a random afternoon is as it was seen at the time" (seed: u32
 
   number = rng.below(4)
   past = found(journal, number)
-  expect past.number() == number and past.last_step() == deals[number].size - 1
+  expect past.number == number and past.last_step() == deals[number].size - 1
   for step, notes in deals[number] {
     expect notes.start == past.start_of(step) and notes.bribe == past.bribe_at(step)
     expect notes.tricks == past.tricks_through(step)

@@ -27,7 +27,7 @@ pub view LookBack(past: PastDeal, step: Step) {
   // On a phone, the scores that lead here are far down the page.
   task come_into_view { Window.scroll("html", 0, 0) }
 
-  <DetourBar><p>"Looking back at deal {past.number() + 1}"</p></DetourBar>
+  <DetourBar><p>"Looking back at deal {past.number + 1}"</p></DetourBar>
   <section class="look" aria-label="Looking back">
     <header>
       <div class="step" role="status" tabindex="-1" autofocus>
