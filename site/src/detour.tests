@@ -149,3 +149,28 @@ test "New afternoon warns of the real game, and ends the detour" {
   tab.click("Deal the cards")
   expect not is_on_detour(tab) and saved_game(tab).moves == [] and tab.is_visible("Predict")
 }
+
+test "a deal that couldn't be saved can be looked at, and is still there afterward" {
+  set_time_limit(2m)
+  moves = sample_after(25).moves
+  tab = open_game(Journal {
+    seed: 3,
+    moves: if each(false, true) { moves + [:next_deal] } else { moves },
+  })
+
+  tab.set_storage_full(true)
+  tab.click("Hurry")
+  make_detour(tab)
+  tab.click("Back to the afternoon")
+  expect tab.is_visible("Next deal")
+}
+
+test "clicking at random on a detour never breaks the page" {
+  set_time_limit(2m)
+  tab = open_game(bribed_sample())
+  make_detour(tab)
+  for _ in 0..5 {
+    tab.run_random_steps(10)
+    wait(3s)
+  }
+}
