@@ -73,6 +73,8 @@ pub fn look_back(tab: BrowserTab, deal: Int, round: Int = 0) {
   for _ in 0..round { tab.click("Next") }
 }
 
+pub fn press_round(tab: BrowserTab, round: Int) { tab.click("Look back at round {round}") }
+
 pub fn try_again(tab: BrowserTab, deal: Int, round: Int = 0) {
   look_back(tab, deal, round: round)
   tab.click("Try again from here")

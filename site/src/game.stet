@@ -53,7 +53,27 @@ pub var looks_opened = 0
 pub fn look_back(number: Size) {
   real.catch_up()
   past = PastDeal.find(real.journal, number) else return
-  @begun = :look(past, 0)
+  open_look(past, 0)
+}
+
+// Rounds count from 1. A look turns over the rivals' cards, so even a finished round has to wait
+// until its deal has been scored at the table.
+pub fn can_open_round(round: Step) -> Bool {
+  last = if @is_looking { @board.rounds } else { @board.round() }
+  @afternoon.deal_number() < real.results.size and 1 <= round <= last
+}
+
+pub fn open_round(round: Step) {
+  if not can_open_round(round) { return }
+
+  // The deal is found before catching up, since another tab may have put a new one in its place.
+  past = PastDeal.find(real.journal, @afternoon.deal_number()) else return
+  real.catch_up()
+  if is_real(past) { open_look(past, round) }
+}
+
+fn open_look(past: PastDeal, step: Step) {
+  @begun = :look(past, step)
   @looks_opened += 1
 }
 

@@ -1,6 +1,7 @@
 import test_tabs { BrowserTab, css, role }
 import ../driver {
-  after_deals, bribed_sample, labels, look_back, open_game, sample_after, second_deal, table_rows,
+  after_deals, bribed_sample, labels, look_back, open_game, play_rounds, press_round, sample_after,
+  second_deal, table_rows, try_again,
 }
 
 with test_tabs
@@ -125,4 +126,84 @@ test "the panel that ends a deal or an afternoon looks back at the last deal" {
   tab.click("Back to the afternoon")
   expect tab.count(css(".result")) == 1 and tab.count(css(".open-hand")) == 0
   expect tab.is_focused(if deals == 4 { css(".room") } else { "Next deal" })
+}
+
+test "pressing a round opens the usual look at it, and leaves the save as it was" {
+  tab = open_game(after_deals(3, 1))
+  text = tab.stored(:local, "afternoon")
+  press_round(tab, 4)
+  expect tab.texts(css(".step > *")) == ["Round 4 of 5", "Barnaby led. Wren wins with the gold 5."]
+  expect lights(tab)[0] == "Sapphire"
+  expect hand_of(tab, 0) == ["Blue 2, green ink", "Blue 5, green ink"]
+  expect marks(tab) == [
+    "You: Blue 2, green ink: Played",
+    "Odile: Blue 3, blue ink: Played",
+    "Barnaby: Gold 1, green ink: Led",
+    "Wren: Gold 5, red ink: Won",
+    "Wren: Green 2, gold ink: ×",
+  ]
+  tab.click("Previous")
+  expect tab.is_visible("Round 3 of 5")
+  tab.click("Back to the afternoon")
+  expect tab.is_visible("Next deal") and tab.stored(:local, "afternoon") == text
+  tab.click("Look back")
+  expect tab.is_visible("Before predictions")
+}
+
+test "pressing rounds jumps either way, and each has the light that it was played in" {
+  tab = open_game(bribed_sample())
+  press_round(tab, 2)
+  expect tab.texts(css(".bribed")) == ["You bribed the cat for Sapphire."]
+  expect lights(tab) == ["Amber", "Emerald", "Shade", "Ruby"]
+  press_round(tab, 4)
+  expect lights(tab)[0] == "Shade"
+    and hand_of(tab, 0) == ["Green 2, green ink", "Green 5, green ink"]
+  expect tab.texts(css(".step p")) == ["Barnaby led. Barnaby wins with the gold 1."]
+  press_round(tab, 1)
+  expect tab.is_visible("Round 1 of 5")
+  expect not tab.screen().contains("bribed")
+    and lights(tab) == ["Emerald", "Sapphire", "Ruby", "Amber"]
+  expect table_rows(tab, ".schedule").all(row => not row.contains("Shade"))
+}
+
+fn tab_to(tab: BrowserTab, label: Str, key: Str) {
+  for _ in 0..30 {
+    if tab.is_focused(label) { return }
+    tab.press(key)
+  }
+
+  panic("the keyboard can't reach that control")
+}
+
+test "the keyboard alone opens a round of the deal that's being looked at, and it's announced" {
+  set_time_limit(2m)
+  tab = open_game(after_deals(3, 4))
+  tab_to(tab, "Look back at deal 2", "tab")
+  tab.press("enter")
+  expect tab.is_visible("Before predictions")
+  tab_to(tab, "Look back at round 5", "tab")
+  tab.press(each("enter", "space"))
+  expect tab.is_visible("Looking back at deal 2") and tab.is_focused(css("[role=status].step"))
+  expect tab.texts(css(".step > *")) == ["Round 5 of 6", "Wren led. Wren wins with the gold 4."]
+  expect marks(tab).has("Wren: Gold 4, gold ink: Led, won")
+  tab.press("right")
+  expect tab.is_visible("Round 6 of 6")
+}
+
+test "pressing a round of a try ends the try, and shows that round as it went at the table" {
+  set_time_limit(2m)
+  tab = open_game(after_deals(3, 4))
+  text = tab.stored(:local, "afternoon")
+  try_again(tab, 1, round: 1)
+  expect tab.count(css(".schedule button")) == 0
+  tab.click("Green 2, green ink")
+  play_rounds(tab, 4)
+  expect tab.is_visible("Second try: +15. At the table: −4.")
+  expect tab.name_of(css(".schedule tr:nth-of-type(1) td:nth-of-type(2) .past"))
+    == "Green 2, green ink, led, won"
+  press_round(tab, 1)
+  expect not tab.screen().contains("Second try") and tab.is_visible("Round 1 of 5")
+  expect marks(tab).has("You: Gold 2, red ink: Led")
+    and marks(tab).has("Wren: Gold 5, gold ink: Won")
+  expect tab.stored(:local, "afternoon") == text
 }

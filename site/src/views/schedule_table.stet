@@ -1,4 +1,6 @@
 // The schedule of panes. Once a round is over, its row shows the cards that were played in it.
+// In a deal that has been scored, pressing a row looks back at its round.
+import icons { Icon }
 import extra/data_table
 import ../game
 import ../rules/board { Trick }
@@ -23,11 +25,29 @@ pub view ScheduleTable() {
             none => <LightName light={game.board.schedule.light_on(seat, row.number)}/>
           }
         } else {
-          <span class.now={row.number == game.board.round()}>{row.heading}</span>
+          <RoundHeading row={row}/>
         }
       }
     </data_table.Table>
   </section>
+}
+
+view RoundHeading(row: NumberedRow) {
+  round = row.number + 1
+
+  <span class.now={row.number == game.board.round()}>
+    if game.can_open_round(round) {
+      <button
+        class="plain row-link"
+        aria-label="Look back at round {round}"
+        on.click={game.open_round(round)}
+      >
+        {row.heading}<Icon name={icons.eye}/>
+      </button>
+    } else {
+      {row.heading}
+    }
+  </span>
 }
 
 view PastPlay(trick: Trick, seat: Seat) {

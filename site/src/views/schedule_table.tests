@@ -1,5 +1,9 @@
-import test_tabs { BrowserTab, css }
-import ../driver { after_deals, open_game, open_sample, play_rounds, predict, table_rows }
+import json
+import test_tabs { BrowserTab, becomes_true, css, wait }
+import ../driver {
+  after_deals, look_back, open_game, open_sample, play_rounds, predict, press_round, sample_after,
+  second_deal, table_rows,
+}
 
 with test_tabs
 
@@ -40,4 +44,38 @@ test "each past round marks the card that led and the card that won, which may b
   expect marked(tab, ".won") == [3, 2, 2, 3, 3]
   expect [3, 5].map(round => tab.name_of(css(".schedule tr:nth-of-type({round}) .led.won")))
     == ["Blue 5, blue ink, led, won", "Gold 2, gold ink, led, won"]
+}
+
+fn pressable(tab: BrowserTab) -> List<Int> {
+  [1, 2, 3, 4, 5, 6, 7, 8].filter(round => tab.is_visible("Look back at round {round}"))
+}
+
+test "no round can be pressed until its deal is scored, since the rivals still hold cards" {
+  (game, finished) = each((sample_after(25), 4), (after_deals(3, 2).first(41), 2))
+  tab = open_game(game)
+  expect tab.count(css(".schedule .won")) == finished and pressable(tab) == []
+  tab.store(:local, "afternoon", json.encode(after_deals(3, 2)))
+  expect pressable(tab) == [1, 2, 3, 4, 5, 6]
+  tab.click("Next deal")
+  expect pressable(tab) == []
+}
+
+test "every round can be pressed in a look, and just the finished ones in a try" {
+  tab = open_game(second_deal())
+  look_back(tab, 1)
+  expect pressable(tab) == [1, 2, 3, 4, 5]
+  press_round(tab, 3)
+  expect pressable(tab) == [1, 2, 3, 4, 5] and tab.texts(css(".schedule .now")) == ["3"]
+  tab.click("Try again from here")
+  expect pressable(tab) == [1, 2]
+  tab.click(driver.playable(tab)[0])
+  expect becomes_true(5s, () => tab.count(css(".played li")) == 4)
+  expect pressable(tab) == [1, 2]
+  wait(2s)
+  expect pressable(tab) == [1, 2, 3]
+
+  // The try's rivals are still pausing, and mustn't bring it back.
+  press_round(tab, 2)
+  wait(1m)
+  expect tab.is_visible("Round 2 of 5") and driver.saved_game(tab) == second_deal()
 }
