@@ -3,7 +3,7 @@ import json
 import test_tabs { BrowserTab, css, open_tab, role, wait }
 import ./driver {
   after_deals, bribed_sample, labels, look_back, open_game, sample_after, saved_game, second_deal,
-  wait_for_turn, held, play_rounds, playable, status, try_again,
+  wait_for_turn, held, play_rounds, playable, press_round, status, try_again,
 }
 import ./journal { Journal }
 
@@ -135,6 +135,30 @@ test "a tab that has fallen behind doesn't open a deal that's being played again
   tab.store(:local, "afternoon", json.encode(sample_after(7)), is_heard: false)
   tab.click("Look back")
   expect not is_on_detour(tab) and tab.is_visible("1:12 pm · Deal 1 of 4")
+}
+
+test "in a tab that has fallen behind, a round only opens if it's the one that was pressed" {
+  (newer, is_same_deal) = each(
+    (after_deals(3, 2), true),
+    (after_deals(4, 1), false),
+    (bribed_sample(), false),
+    (sample_after(19), false),
+  )
+  tab = open_game(after_deals(3, 1))
+  if each(false, true) { try_again(tab, 1, round: 3) }
+  tab.store(:local, "afternoon", json.encode(newer), is_heard: false)
+  press_round(tab, 2)
+  expect is_on_detour(tab) == is_same_deal and tab.is_visible("Round 2 of 5") == is_same_deal
+  expect tab.stored(:local, "afternoon") == json.encode(newer)
+}
+
+test "pressing a round doesn't save over a damaged text" {
+  text = each(damaged_at(26), Text("not a game"))
+  tab = open_game(after_deals(3, 1))
+  tab.store(:local, "afternoon", text, is_heard: each(true, false))
+  press_round(tab, 2)
+  wait(1m)
+  expect tab.is_visible("Round 2 of 5") and tab.stored(:local, "afternoon") == text
 }
 
 test "New afternoon warns of the real game, and ends the detour" {

@@ -184,6 +184,48 @@ test "a step of a look back has its 32 cards and its buttons in view, however it
   expect not tab.overflows_horizontally(css("html, .ink-tag, .caption, main button"))
 }
 
+test "on a phone, a round that's pressed far down the page comes into view with its buttons" {
+  set_time_limit(2m)
+  tab = open_game(after_deals(3, 4))
+  tab.set_reduced_motion(true)
+  tab.resize(360, 640)
+  window = BoundingBox { x: 0.0, y: 0.0, width: 360.0, height: 640.0 }
+  for (round, card) in [(7, "Gold 8, green ink"), (2, "Red 8, red ink"), (2, "Red 8, red ink")] {
+    tab.scroll_by(css("html"), 0.0, 2000.0)
+    expect tab.bounding_box(css(".room, .step")).y < 0.0
+    driver.press_round(tab, round)
+    expect tab.is_visible("Looking back at deal 4") and tab.is_visible("Round {round} of 8")
+    expect tab.texts(css(".winner h3, .winner .chosen .mark"))
+      == [if round == 7 { "You" } else { "Wren" }, "Led, won"]
+    expect tab.name_of(css(".winner .chosen svg")) == card
+    boxes = tab.bounding_boxes(css(".detour-bar, .step, .controls button, .open-hand li"))
+    for at, box in boxes {
+      expect is_inside(box, window) and not boxes[..at].any(other => other.overlaps(box))
+    }
+  }
+}
+
+test "a double click anywhere in a row of the schedule opens that row's round" {
+  set_time_limit(2m)
+  (width, height) = each((320, 568), (360, 640), (1366, 768))
+  tab = open_game(after_deals(3, 4))
+  tab.set_reduced_motion(true)
+  tab.resize(width, height)
+  for (round, across, down) in [(1, 0.5, 0.1), (8, 0.98, 0.9), (4, 0.02, 0.9), (5, 0.7, 0.1)] {
+    tab.scroll_by(css("html"), 0.0, 2000.0)
+    row = css(".schedule tbody tr:nth-of-type({round})")
+    box = tab.bounding_box(row)
+    expect box.height >= 24.0
+    tab.point_at(row, across * box.width, down * box.height)
+    for _ in 0..2 {
+      tab.pointer_down()
+      tab.pointer_up()
+    }
+
+    expect tab.is_visible("Round {round} of 8")
+  }
+}
+
 test "a try's warning stays in view, when the page is scrolled and when the cat's offer is open" {
   set_time_limit(2m)
   (width, height) = each((360, 640), (800, 1100), (1000, 640), (1366, 768))
