@@ -15,3 +15,10 @@ aside { display: grid; align-content: start; gap: 0.6rem; padding-bottom: 0.6rem
   main > :global(.room) { height: clamp(23rem, 100svh - 24rem, 33rem) }
   aside { grid-template-columns: repeat(auto-fit, minmax(min(23rem, 100%), 1fr)); align-items: start }
 }
+
+/* A phone can't fit the room between the rivals' cards and the player's, so it goes below them. */
+@media (max-width: 34rem) {
+  .page:has(:global(.their-cards)) { display: flex; flex-direction: column }
+  main:has(> :global(.their-cards)) > :global(.room) { flex: none; order: 1; margin-bottom: 0.6rem }
+  main:has(> :global(.their-cards)) + aside { order: 1 }
+}

@@ -257,6 +257,31 @@ test "a try's cards fit a phone, and its result is whole on a small one" {
     and cut_off(tab) + collisions(tab) == []
 }
 
+test "on a phone, the four hands of a try can be read at once, and played from" {
+  set_time_limit(2m)
+  (width, height, scrolled) = each((360, 640, 0.0), (360, 640, 2000.0), (430, 740, 100.0))
+  window = BoundingBox { x: 0.0, y: 0.0, width: F64(width), height: F64(height) }
+  tab = open_game(after_deals(3, 4))
+  tab.set_reduced_motion(true)
+  tab.resize(width, height)
+  driver.try_again(tab, 4, round: 1)
+  tab.scroll_by(css("html"), 0.0, scrolled)
+  tab.click("Show their cards")
+  expect driver.status(tab) == "You must follow blue. Wren’s 7 is winning."
+  expect tab.count(css(".hand li")) == 8 and tab.count(css(".their-cards li")) == 23
+  boxes = tab.bounding_boxes(css(".detour-bar, .rival h2, .their-cards li, .prompt, .hand li"))
+  room = tab.bounding_box(css(".room"))
+  for at, box in boxes {
+    expect is_inside(box, window) and not (boxes[..at] + [room]).any(other => other.overlaps(box))
+  }
+
+  expect room.height >= 368.0 and tab.bounding_box(css("aside")).y >= room.y + room.height
+  hand = tab.bounding_box(css(".hand"))
+  tab.click("Blue 1, green ink")
+  tab.click("Hurry")
+  expect tab.count(css(".hand li")) == 7 and tab.bounding_box(css(".hand")) == hand
+}
+
 test "a double tap on the way back makes no real move, however far a try has been scrolled" {
   set_time_limit(2m)
   game = after_deals(3, 1)
@@ -264,8 +289,10 @@ test "a double tap on the way back makes no real move, however far a try has bee
   tab.set_reduced_motion(true)
   tab.resize(360, 640)
   next_deal = tab.bounding_box(css(".result .primary"))
+  shows_cards = each(false, true)
   for above in [20.0, 0.0, -20.0, -40.0, -60.0] {
     driver.try_again(tab, 1)
+    if shows_cards { tab.click("Show their cards") }
     tab.scroll_by(css("html"), 0.0, next_deal.y - above)
     tab.point_at("Back to the afternoon", 10.0, 10.0)
     for _ in 0..2 {
