@@ -67,6 +67,12 @@ view Rules() {
       "Step through its rounds with Previous and Next, or the arrow keys."
     </li>
     <li>
+      <b>"Press a round "</b>
+      "in the schedule to look back at it straight away, once its deal has been scored. "
+      "During a look you can press any round. "
+      "In a second try, pressing a finished one ends the try, and shows how it went at the table."
+    </li>
+    <li>
       <b>"Try again from here "</b>
       "lets you play on from any step, with the hint and the cat, and it doesn’t count. "
       "Your rivals think just as they did, and “Show their cards” turns their hands over. "

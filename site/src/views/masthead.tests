@@ -41,6 +41,7 @@ test "the rules explain the controls that aren't moves" {
   for phrase in [
     "Hurry skips the pauses",
     "Look back at any scored deal",
+    "Press a round in the schedule",
     "Try again from here",
     "Show their cards",
     "Back to the afternoon",
