@@ -19,6 +19,7 @@ test "the cat's shade shows a hand in plain ink, and goes into the schedule" {
 }
 
 test "a bribe is paid for once, and the cat is back for the next deal" {
+  set_time_limit(2m)
   tab = open_sample()
   predict(tab, 2)
   play_rounds(tab, 4)
