@@ -1,7 +1,7 @@
 // The game that's on the page, and the pace at which its rivals play. It's the real afternoon,
 // unless the player has made a detour to a deal that's over.
 import ./journal { Journal }
-import ./past_deal { PastDeal, Step }
+import ./past_deal { PastDeal, Step, is_beginning }
 import ./real
 import ./rules/afternoon { Move }
 import ./rules/cards { Card }
@@ -73,6 +73,9 @@ pub fn open_round(round: Step) {
 }
 
 fn open_look(past: PastDeal, step: Step) {
+  // However a look is asked for, it only opens on a deal that the real afternoon has scored.
+  proved require is_beginning(past.journal, real.journal)
+
   @begun = :look(past, step)
   @looks_opened += 1
 }

@@ -5,6 +5,7 @@ import random
 import ./rivals/decisions { Advice }
 import ./rivals/strategy { Skill }
 import ./rules/afternoon { Afternoon, Move, deal_count }
+import ./rules/board { Board, Trick }
 import ./rules/deal { Deal }
 import ./rules/rulebook
 
@@ -77,10 +78,20 @@ spec fn may_follow(was: Afternoon, now: Afternoon) -> Bool {
   if now.earlier.size == was.earlier.size {
     (not was.deal.board.is_over() or now.deal.board.is_over())
       and (was.deal.predictions.is_empty() or not now.deal.predictions.is_empty())
+      and keeps_cards(was.deal.board, now.deal.board)
   } else {
     now.earlier.size == was.earlier.size + 1
       and was.deal.board.is_over()
       and rulebook.is_newly_dealt(now)
+  }
+}
+
+// A finished round never changes, and four cards on the table stay until they become the next one.
+spec fn keeps_cards(was: Board, now: Board) -> Bool {
+  if now.tricks.size == was.tricks.size {
+    now.tricks == was.tricks and (not was.is_full() or now.plays == was.plays)
+  } else {
+    now.tricks == was.tricks + [Trick { plays: was.plays, winner: now.leader }]
   }
 }
 

@@ -84,9 +84,36 @@ pub fn PastDeal.table_at(self, step: Step) -> Journal {
   claim is_beginning(result, @journal) and @was_at(result.moves.size, step)
   claim step == 0 or @journal.after(result.moves.size).deal.board.plays.size == 4
 
+  // They're the very cards that the finished deal's schedule has in that round's row.
+  claim if step > 0 {
+    @journal.after(@journal.moves.size).deal.board.tricks.get(step - 1) is some(trick)
+      and @journal.after(result.moves.size).deal.board.plays == trick.plays
+  }
+
   if step == 0 { return @start_of(0) }
-  count = @journal.history().find_where(it => is_at(it, @number, step) and it.deal.board.is_full())
-  @journal.first(count else panic("every round of a scored deal was finished"))
+  history = @journal.history()
+  count = history.find_where(it => is_at(it, @number, step) and it.deal.board.is_full())
+    else panic("every round of a scored deal was finished")
+  proof full_round_is_kept(history, count, history.size - 1)
+  @journal.first(count)
+}
+
+// For the rest of their deal, a round's four cards are on the table or among the finished rounds.
+proof fn full_round_is_kept(history: [Afternoon], at: Size, later: Size) {
+  require is_continuous(history) and at <= later < history.size
+  require history[at].deal.board.is_full()
+
+  spec then = history[at].deal.board
+  spec now = history[later].deal.board
+  claim history[later].deal_number() >= history[at].deal_number()
+  claim if history[later].deal_number() == history[at].deal_number() {
+    match now.tricks.get(then.round()) {
+      some(trick) => trick.plays == then.plays
+      none => now.round() == then.round() and now.plays == then.plays
+    }
+  }
+
+  if later > at { full_round_is_kept(history, at, later - 1) }
 }
 
 pub fn PastDeal.bribe_at(self, step: Step) -> Pane? {

@@ -3,6 +3,7 @@
 import icons { Icon }
 import extra/data_table
 import ../game
+import ../real
 import ../rules/board { Trick }
 import ../rules/seats { Seat }
 import ../words
@@ -33,6 +34,11 @@ pub view ScheduleTable() {
 }
 
 view RoundHeading(row: NumberedRow) {
+  // Pressing a round makes no move, starts no afternoon and saves nothing.
+  claim never uses real.make
+  claim never uses real.start
+  claim never uses Storage.set
+
   round = row.number + 1
 
   <span class.now={row.number == game.board.round()}>
