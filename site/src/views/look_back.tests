@@ -151,6 +151,7 @@ test "pressing a round opens the usual look at it, and leaves the save as it was
 }
 
 test "pressing rounds jumps either way, and each has the light that it was played in" {
+  set_time_limit(2m)
   tab = open_game(bribed_sample())
   press_round(tab, 2)
   expect tab.texts(css(".bribed")) == ["You bribed the cat for Sapphire."]

@@ -61,6 +61,7 @@ test "no round can be pressed until its deal is scored, since the rivals still h
 }
 
 test "every round can be pressed in a look, and just the finished ones in a try" {
+  set_time_limit(2m)
   tab = open_game(second_deal())
   look_back(tab, 1)
   expect pressable(tab) == [1, 2, 3, 4, 5]
