@@ -1,0 +1,154 @@
+"""Drives the built page in Chromium, for what a page test can't do: windows that run side by side
+in real time, a slowed processor, and forced colors."""
+
+import contextlib
+import functools
+import http.server
+import json
+import os
+import shutil
+import subprocess
+import sys
+import tempfile
+import threading
+
+# These can be used in any script that a window runs.
+PAGE_HELPERS = """
+const all = selector => [...document.querySelectorAll(selector)]
+const text = selector => all(selector).map(it => it.textContent.trim()).join("|")
+const button = name => all("button").find(it => (it.ariaLabel ?? it.textContent.trim()) == name)
+const hand = () => all(".hand li button").map(it => it.ariaLabel)
+const playable = () => all(".hand li button[aria-disabled=false]")
+const sleep = ms => new Promise(done => setTimeout(done, ms))
+const until = async condition => {
+  for (const end = Date.now() + 30000; !condition(); await sleep(2)) {
+    if (Date.now() > end) throw Error(`never true: ${condition}`)
+  }
+}
+const press = async name => {
+  await until(() => button(name) && !button(name).disabled)
+  button(name).click()
+}
+"""
+
+PLAY_PLAINLY = """
+while (!button("Play another afternoon")) {
+  const was = localStorage.afternoon
+  if (button("Predict")) {
+    await press("2")
+    await press("Predict")
+  } else {
+    (button("Hurry") ?? button("Next deal") ?? playable()[0]).click()
+  }
+  await until(() => localStorage.afternoon != was)
+  await sleep(0)
+}
+return JSON.parse(localStorage.afternoon).moves
+"""
+
+
+class Site(http.server.SimpleHTTPRequestHandler):
+    def log_message(self, *_):
+        pass
+
+
+class Browser:
+    def __init__(self, commands, replies, url):
+        self.commands, self.replies, self.url = commands, replies, url
+        self.sent, self.unread, self.answers = 0, b"", {}
+
+    def send(self, method, session=None, **params):
+        self.sent += 1
+        message = {"id": self.sent, "method": method, "params": params}
+        if session:
+            message["sessionId"] = session
+        self.commands.write(json.dumps(message).encode() + b"\0")
+        self.commands.flush()
+        return self.sent
+
+    def answer(self, number):
+        while number not in self.answers:
+            received = self.replies.read1()
+            assert received, "Chromium has ended"
+            *messages, self.unread = (self.unread + received).split(b"\0")
+            self.answers.update((it.get("id"), it) for it in map(json.loads, messages))
+        answer = self.answers.pop(number)
+        assert "result" in answer, answer
+        return answer["result"]
+
+    def call(self, method, session=None, **params):
+        return self.answer(self.send(method, session, **params))
+
+
+class Window:
+    def __init__(self, browser):
+        self.browser = browser
+        target = browser.call("Target.createTarget", url="about:blank", newWindow=True)
+        self.session = browser.call("Target.attachToTarget", flatten=True, **target)["sessionId"]
+        self.call("Page.enable")
+        self.call("Page.addScriptToEvaluateOnNewDocument", source=PAGE_HELPERS)
+        self.call(
+            "Emulation.setDeviceMetricsOverride",
+            width=1280, height=800, deviceScaleFactor=1, mobile=False,
+        )
+
+    def call(self, method, **params):
+        return self.browser.call(method, self.session, **params)
+
+    def run(self, script):
+        """Runs the body of an async function in the page, and returns its value."""
+        expression = f"(async () => {{ {script} }})()"
+        answer = self.call(
+            "Runtime.evaluate", expression=expression, awaitPromise=True, returnByValue=True
+        )
+        assert "exceptionDetails" not in answer, answer["result"].get("description")
+        return answer["result"].get("value")
+
+    def leave(self):
+        """Goes to a page of the site that doesn't run the game."""
+        self.call("Page.navigate", url=self.browser.url + "/licenses.txt")
+
+    def open(self, moves=None, skill="attentive"):
+        """Opens the saved game, after making it seed 3 with these moves if any are given."""
+        if moves is not None:
+            self.leave()
+            save = json.dumps({"seed": 3, "skill": skill, "moves": moves})
+            self.run(f"localStorage.clear(); localStorage.afternoon = {json.dumps(save)}")
+        self.call("Page.navigate", url=self.browser.url)
+        self.run("await until(() => text('.clock'))")
+
+    def play_plainly(self):
+        """Returns the moves of seed 3, if the player predicts 2 and plays their first card."""
+        self.open([])
+        return self.run(PLAY_PLAINLY)
+
+
+@contextlib.contextmanager
+def start_browser(site=Site):
+    """Serves the site that SITE names, and starts a Chromium with an empty profile."""
+    program = os.environ.get("CHROME_PATH") or shutil.which("chromium")
+    if not program:
+        sys.exit("This needs Chromium, on PATH or in CHROME_PATH.")
+    handler = functools.partial(site, directory=os.environ["SITE"])
+    server = http.server.ThreadingHTTPServer(("127.0.0.1", 0), handler)
+    threading.Thread(target=server.serve_forever, daemon=True).start()
+    with tempfile.TemporaryDirectory(ignore_cleanup_errors=True) as profile:
+        # Chromium takes commands on descriptor 3 and answers on 4. It only visits the site, and
+        # its sandbox won't start as root.
+        flags = ["--headless", "--no-sandbox", "--remote-debugging-pipe", "--disable-gpu"]
+        process = subprocess.Popen(
+            ["sh", "-c", 'exec "$@" 3<&0 4>&1 </dev/null >/dev/null 2>&1', "sh", program]
+            + flags + [f"--user-data-dir={profile}"],
+            stdin=subprocess.PIPE, stdout=subprocess.PIPE,
+        )
+        try:
+            yield Browser(process.stdin, process.stdout, f"http://127.0.0.1:{server.server_port}")
+        finally:
+            process.terminate()
+            process.wait()
+
+
+def finish(faults):
+    for fault in faults:
+        print(fault)
+    sys.exit(1 if faults else 0)
