@@ -1,0 +1,96 @@
+#!/usr/bin/env python3
+"""Whatever a second window is busy with, and for however long, it never undoes what I do meanwhile.
+
+The second window is held up in the middle of a script, by a request that isn't answered until I've
+finished in the first. That stands for its rivals thinking, or for anything else that's slow.
+"""
+
+import threading
+import time
+
+from chromium import Site, Window, finish, start_browser
+
+is_held, may_go_on = threading.Event(), threading.Event()
+
+
+class HoldingSite(Site):
+    def do_POST(self):
+        is_held.set()
+        may_go_on.wait(60)
+        self.send_response(204)
+        self.end_headers()
+
+
+# The page's pauses only end when the test says so, and so neither window gets ahead of it.
+CONTROLS = """
+const hold = () => {
+  const request = new XMLHttpRequest()
+  request.open("POST", "/hold", false)
+  request.send()
+}
+const pauses = new Map(), realTimeout = setTimeout, realClear = clearTimeout
+window.setTimeout = (end, ms) => {
+  if (!(ms > 500)) return realTimeout(end, ms)
+  const id = realTimeout(() => pauses.get(id).isUp = true, ms)
+  pauses.set(id, {end, isUp: false})
+  return id
+}
+window.clearTimeout = id => { pauses.delete(id); realClear(id) }
+const endPauses = () => { for (const pause of [...pauses.values()]) pause.end() }
+"""
+
+PAUSE_IS_UP = "await until(() => [...pauses.values()].every(it => it.isUp))"
+HURRY = "await press('Hurry'); await until(() => !button('Hurry'))"
+PLAY_LAST = "playable().at(-1).click(); await until(() => button('Hurry'))"
+PREDICT_3 = "await press('3'); await press('Predict'); await until(() => !button('Predict'))"
+BRIBE = "await press('Bribe the cat'); await sleep(0)"
+
+# Each has the moves so far, how the second window gets ready, what it's held up in, and a way for
+# me to play on in the first.
+WAYS_TO_SAVE = {
+    "a rival's lead": (97, PAUSE_IS_UP, "endPauses()", f"{HURRY}; {PLAY_LAST}"),
+    "a rival's card": (2, PAUSE_IS_UP, "endPauses()", f"{HURRY}; {PLAY_LAST}"),
+    "gathering a round": (5, PAUSE_IS_UP, "endPauses()", f"{HURRY}; {PLAY_LAST}"),
+    "Hurry": (2, "", "button('Hurry').click()", f"{HURRY}; {PLAY_LAST}"),
+    "the predictions": (0, "await press('2')", "button('Predict').click()", PREDICT_3),
+    "a card": (1, "", "playable()[0].click()", PLAY_LAST),
+    "a bribe": (1, BRIBE, "all('.panes button')[0].click()", PLAY_LAST),
+    "the next deal": (26, "", "button('Next deal').click()", f"await press('Next deal'); {PREDICT_3}"),
+}
+
+NEW_AFTERNOON = "await press('New afternoon'); await press('Deal the cards')"
+
+# A window hears of one write at a time, so the save may have to wait behind others.
+OTHER_WRITES = "for (let count = 0; count < 6; count++) { await press('Sound'); await sleep(0) }"
+
+GAME = "await sleep(50); return [localStorage.afternoon, text('.clock, .prompt'), hand()]"
+
+with start_browser(HoldingSite) as browser:
+    first, second = Window(browser), Window(browser)
+    moves = first.play_plainly()
+    for window in (first, second):
+        window.call("Page.addScriptToEvaluateOnNewDocument", source=CONTROLS)
+
+    faults = []
+    for name, (count, get_ready, save, play_on) in WAYS_TO_SAVE.items():
+        for mine, steps in [("move", play_on), ("new afternoon", f"{OTHER_WRITES}; {NEW_AFTERNOON}")]:
+            second.leave()
+            first.open(moves[:count])
+            second.open()
+            before = first.run(GAME)
+            second.run(get_ready)
+            is_held.clear()
+            may_go_on.clear()
+            busy = browser.send("Runtime.evaluate", second.session, expression=f"hold(); {save}")
+            assert is_held.wait(30)
+            first.run(steps)
+            accepted = first.run(GAME)
+            assert accepted[0] != before[0]
+            time.sleep(0.2)
+            may_go_on.set()
+            assert "exceptionDetails" not in browser.answer(busy)
+            time.sleep(0.3)
+            if [second.run(GAME), first.run(GAME)] != [accepted, accepted]:
+                faults.append(f"A window that was busy with {name} undid my {mine}.")
+
+finish(faults)
