@@ -93,4 +93,17 @@ with start_browser(HoldingSite) as browser:
             if [second.run(GAME), first.run(GAME)] != [accepted, accepted]:
                 faults.append(f"A window that was busy with {name} undid my {mine}.")
 
+    # What I press in the busy window itself comes just as the rival's card is about to be saved.
+    second.leave()
+    odile = 28
+    for name, get_ready, expected in [
+        ("Hurry", "", moves[:31]),
+        ("Look back at deal 1", "", moves[:odile]),
+        ("Deal the cards", "await press('New afternoon')", []),
+    ]:
+        first.open(moves[:odile])
+        first.run(f"{get_ready}; {PAUSE_IS_UP}; endPauses(); await press('{name}'); await sleep(300)")
+        if first.run("return JSON.parse(localStorage.afternoon).moves") != expected:
+            faults.append(f"A rival's card got ahead of a press on {name}.")
+
 finish(faults)

@@ -42,8 +42,12 @@ claim before real.save(next) {
 
 // The real afternoon only changes by a move of its own or by starting a new one, and it waits while
 // the player looks back or tries again.
-claim never uses real.save except [real.make, real.start]
-claim before real.make(_) { game.detour is none }
+claim never uses real.save except [real.go_on, real.start]
+claim before real.go_on(_) { game.detour is none }
+
+// Every move is saved by the one action that first stops to hear the other tabs.
+claim never uses real.go_on except [game.go_on_to]
+claim before real.go_on(_) { real.hear_other_tabs returned _ }
 
 view Page() {
   <div class="page dark" on.keydown={step_by_key(event)}>

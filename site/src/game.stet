@@ -3,8 +3,10 @@
 import ./journal { Journal }
 import ./past_deal { PastDeal, Step, is_beginning }
 import ./real
+import ./rivals/strategy { choose_card, choose_prediction }
 import ./rules/afternoon { Move }
 import ./rules/cards { Card }
+import ./rules/deal { Deal }
 import ./rules/glass { Pane }
 import ./rules/seats { you }
 import ./second_try { SecondTry }
@@ -42,7 +44,9 @@ pub live deal = @afternoon.deal
 pub live board = @deal.board
 pub live stage = @deal.stage()
 pub live is_looking = @detour is some(:look(_, _))
-pub live is_paused = not @deal.waits_for_you() and @stage != :scored
+pub live is_paused = is_a_pause(@deal)
+
+fn is_a_pause(deal: Deal) -> Bool { not deal.waits_for_you() and deal.stage() != :scored }
 
 // A view that has this as its key starts over with each deal.
 pub live deal_key = (@journal.seed, @afternoon.deal_number())
@@ -95,12 +99,14 @@ pub fn go_back() {
   @begun = none
 }
 
-// Returns false if the move wasn't made.
-fn make(move: Move) -> ignorable Bool {
+fn make(move: Move) {
   match @detour {
-    some(:look(_, _)) => false
-    some(:second_try(attempt)) => make_in_try(attempt, move)
-    none => real.make(move)
+    some(:look(_, _)) => {}
+    some(:second_try(attempt)) => _ = make_in_try(attempt, move)
+    none => {
+      var next = copy real.journal
+      if next.record(move) { go_on_to(next) }
+    }
   }
 }
 
@@ -110,7 +116,24 @@ fn make_in_try(take attempt: SecondTry, move: Move) -> Bool {
   true
 }
 
-pub fn predict(wins: Size) { make(@journal.predictions_with(wins)) }
+// `next` is the real afternoon, some moves on. Those may have taken long to work out, so they're
+// dropped if it turns out that anything else has happened meanwhile, here or in another tab.
+action go_on_to(next: Journal) {
+  skip if running
+
+  // No thinking comes between hearing the other tabs and saving.
+  claim never uses choose_card
+  claim never uses choose_prediction
+
+  seen = real.journal
+  await real.hear_other_tabs()
+  if @detour is none and real.journal == seen { real.go_on(next) }
+}
+
+pub fn predict(wins: Size) {
+  // A held key mustn't have the rivals think again and again.
+  if not go_on_to.running { make(@journal.predictions_with(wins)) }
+}
 
 pub fn play(card: Card) { make(:play(you, card)) }
 
@@ -123,14 +146,23 @@ task move_rivals {
   restart on @journal
 
   await sleep(pause())
-  _ = end_pause()
+  if @journal.automatic_move() is some(move) { make(move) }
 }
 
-// Makes the move that the game has paused for, and returns false if none was made.
-fn end_pause() -> Bool { @journal.automatic_move() is some(move) and make(move) }
+pub action hurry() {
+  skip if running
 
-pub fn hurry() {
-  while end_pause() {}
+  await until not go_on_to.running
+  while @detour is some(:second_try(attempt)) {
+    move = attempt.journal.automatic_move() else return
+    if not make_in_try(attempt, move) { return }
+  }
+
+  // The real moves are saved together, so that they aren't drawn and heard one by one.
+  var next = copy real.journal
+  while next.automatic_move() is some(move) and next.record(move) {
+    if not is_a_pause(next.replay().deal) { return go_on_to(next) }
+  }
 }
 
 // There has to be time to read a finished round, and then to watch the light move.

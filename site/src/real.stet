@@ -42,6 +42,13 @@ fn open_save() {
 // Takes in any save of another tab's that this one missed.
 pub fn catch_up() { @saved.read_again() }
 
+// A browser only shows a tab another's writes between its own events, so `catch_up` and `save`
+// can't see one that was made while this tab was busy. Chromium takes two turns to pass on all of
+// those that have piled up, and the third is to spare.
+pub fn hear_other_tabs() {
+  for _ in 0..3 { await sleep(0s) }
+}
+
 pub fn dismiss_damage() { @damage = none }
 
 fn random_seed() -> u32 { u32(Random.below(u32.max_value())) }
@@ -71,11 +78,8 @@ fn set_save_aside() -> Bool {
   not @aside.has_failed
 }
 
-// Returns false if the move is refused, or dropped for another tab's newer game.
-pub fn make(move: Move) -> Bool {
-  var next = copy @journal
-  next.record(move) and save(next)
-}
+// `next` is dropped if another tab has a newer game.
+pub fn go_on(next: Journal) { _ = save(next) }
 
 // Returns false, and keeps the saved game, if that isn't the one that was on the page.
 pub fn start(skill: Skill) -> Bool { save(Journal { seed: random_seed(), skill }) }

@@ -35,7 +35,7 @@ pub view ScheduleTable() {
 
 view RoundHeading(row: NumberedRow) {
   // Pressing a round makes no move, starts no afternoon and saves nothing.
-  claim never uses real.make
+  claim never uses real.go_on
   claim never uses real.start
   claim never uses Storage.set
 
