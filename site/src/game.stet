@@ -141,6 +141,9 @@ pub fn bribe(pane: Pane) { make(:bribe(pane)) }
 
 pub fn deal_again() { make(:next_deal) }
 
+// Outside a look, the game never stands still unless it's waiting for the player.
+tested claim if @is_paused and not @is_looking { move_rivals.running or go_on_to.running }
+
 task move_rivals {
   run while not @is_looking
   restart on @journal

@@ -1,7 +1,7 @@
 // Outside a look, the game never stands still unless it's waiting for the player.
 import json
-import test_tabs { BrowserTab, becomes_true, css, role }
-import ./driver { open_sample, predict, saved_game, status }
+import test_tabs { becomes_true, role }
+import ./driver { after_deals, open_sample, predict, saved_game, status, wait_for_turn }
 import ./journal { Journal }
 
 with test_tabs
@@ -21,4 +21,47 @@ test "the rivals play on after a tab finds a refused move that it hadn't heard o
   expect tab.texts(role(:alert))
     == ["Part of your saved afternoon was damaged, so it goes on from the last good move."]
   expect tab.stored(:local, "afternoon.unread") == text
+}
+
+type Surprise =
+  | refused_move
+  | mended
+  | unreadable
+  | same_game
+  | move_ahead
+  | move_behind
+  | other_game
+
+fn save_after(surprise: Surprise, whole: Journal, count: Size) -> Text {
+  shown = whole.first(count)
+  match surprise {
+    :refused_move => json.encode(Journal { ..shown, moves: shown.moves + [:next_deal, :gather] })
+    :mended => json.encode(shown)
+    :unreadable => "not a game"
+    :same_game => " {json.encode(shown)}"
+    :move_ahead => json.encode(whole.first(count + 1))
+    :move_behind => json.encode(whole.first(count - 1))
+    :other_game => json.encode(after_deals(4, 1).first(2))
+  }
+}
+
+test "whatever a tab finds in the save during a pause, the game goes on to the player's turn" {
+  set_time_limit(2m)
+  surprise = Surprise.all[each(0..Surprise.all.size)]
+  whole = after_deals(3, 1)
+  tab = open_sample()
+
+  // These are the pauses before a rival's card, before a round is gathered, and before a lead.
+  for count in [3, 5, 6] {
+    for (is_hurried, is_full) in [(false, false), (true, false), (false, true)] {
+      var shown = whole.first(count)
+      if surprise == :mended { shown.moves.push(:next_deal) }
+      tab.store(:local, "afternoon", json.encode(shown))
+      tab.store(:local, "afternoon", save_after(surprise, whole, count), is_heard: false)
+      tab.set_storage_full(is_full)
+      if is_hurried { tab.click("Hurry") }
+      wait_for_turn(tab)
+      tab.set_storage_full(false)
+    }
+  }
 }
