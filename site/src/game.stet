@@ -142,14 +142,17 @@ pub fn bribe(pane: Pane) { make(:bribe(pane)) }
 pub fn deal_again() { make(:next_deal) }
 
 // Outside a look, the game never stands still unless it's waiting for the player.
-tested claim if @is_paused and not @is_looking { move_rivals.running or go_on_to.running }
+tested claim if @is_paused and not @is_looking { move_rivals.running }
 
 task move_rivals {
-  run while not @is_looking
+  run while @is_paused and not @is_looking
   restart on @journal
 
-  await sleep(pause())
-  if @journal.automatic_move() is some(move) { make(move) }
+  // A move can be dropped and leave the game as it was, as when the save turns out to be damaged.
+  loop {
+    await sleep(pause())
+    if @journal.automatic_move() is some(move) { make(move) }
+  }
 }
 
 pub action hurry() {

@@ -57,6 +57,7 @@ test "whatever a tab finds in the save during a pause, the game goes on to the p
       var shown = whole.first(count)
       if surprise == :mended { shown.moves.push(:next_deal) }
       tab.store(:local, "afternoon", json.encode(shown))
+      tab.reload()
       tab.store(:local, "afternoon", save_after(surprise, whole, count), is_heard: false)
       tab.set_storage_full(is_full)
       if is_hurried { tab.click("Hurry") }
