@@ -63,6 +63,30 @@ test "the page says when a save can't be read" {
   expect set_aside(tab) == "not a game" and notices(tab) == [wholly_lost]
 }
 
+test "a save without its skill or its moves can't be read, and is set aside" {
+  set_time_limit(2m)
+  whole = json.encode(after_deals(3, 4))
+  text = each(
+    whole.replace("moves", "movfs"),
+    whole.replace("skill", "skilm"),
+    Text(`{"seed":3,"skill":"sharp","moves":null}`),
+    Text(`{"seed":3}`),
+  )
+  tab = open_save(text)
+  wait(1m)
+  expect notices(tab) == [wholly_lost] and tab.is_visible("1:00 pm · Deal 1 of 4")
+  expect tab.stored(:local, "afternoon") == text and set_aside(tab) is none
+  predict(tab, 2)
+  expect set_aside(tab) == text
+}
+
+test "a save with an empty list of moves is sound, and keeps its skill" {
+  tab = open_save(`{"seed":3,"skill":"sharp","moves":[]}`)
+  predict(tab, 2)
+  expect notices(tab) == [] and set_aside(tab) is none
+  expect saved_game(tab) == after_deals(3, 1, skill: :sharp).first(1)
+}
+
 test "a first visit or a sound save has no notice, and sets nothing aside" {
   is_first_visit = each(true, false)
   tab = if is_first_visit { open_tab("/") } else { open_game(after_deals(3, 3)) }
