@@ -11,6 +11,8 @@ import ./rules/rulebook
 
 pub data Journal is Json { seed: u32, skill: Skill = :attentive, moves: List<Move> = [] }
 
+pub fn read_save(text: Str) -> Journal? { json.try_decode<Journal>(text) }
+
 // This passes over a move that the rules refuse, so a journal from storage has to be mended first.
 pub fn Journal.replay(self) -> Afternoon {
   claim result == replayed(@seed, @moves)

@@ -76,9 +76,38 @@ test "the rivals and the hint think their way through a whole afternoon, whateve
 
 // If this fails, so will the games that people have saved, since they hold a seed and no hands.
 test "a game that an earlier version saved still replays" {
-  journal = json.decode<Journal>(saved_afternoon)
+  journal = read_save(saved_afternoon.utf8_lossy()) else panic("it can't be read")
   var afternoon = Afternoon(journal.seed)
   for move in journal.moves { expect afternoon.apply(move) }
   expect journal.skill == :sharp and afternoon.is_over()
   expect afternoon.totals() == [8, 33, 9, 24]
+}
+
+test "whatever the page saves can be read back" (journal: Journal) {
+  expect read_save(json.encode(journal)) == journal
+}
+
+// A game that's read with a part made up, or passed over, would be written as some other text.
+fn expect_nothing_lost(text: Str) {
+  if read_save(text) is some(journal) { expect json.encode(journal) == text }
+}
+
+test "with any one letter damaged, a save is read whole or not at all" {
+  moves: List<Move> = [:bribe(:ruby)] + begun(3).moves + [:gather, :next_deal]
+  text = json.encode(Journal { seed: 3, skill: :sharp, moves })
+  for at in 0..text.size {
+    for letter in ["", "x", "7", "\"", ",", "}"] {
+      expect_nothing_lost("{text[..at]}{letter}{text[at + 1..]}")
+    }
+  }
+}
+
+test "with any of its parts missing or null, a save can't be read" {
+  parts = [
+    each(`"seed":3`, `"seed":null`, ""),
+    each(`"skill":"sharp"`, `"skill":null`, ""),
+    each(`"moves":[]`, `"moves":null`, ""),
+  ]
+  text = "\{{parts.filter(part => part != "").join(",")}}"
+  expect (read_save(text) is not none) == (text == `{"seed":3,"skill":"sharp","moves":[]}`)
 }

@@ -1,6 +1,6 @@
 // The real afternoon. It all follows from the saved journal, which every tab shares.
 import storage
-import ./journal { Journal }
+import ./journal { Journal, read_save }
 import ./rivals/strategy { Skill }
 import ./rules/afternoon { Move }
 
@@ -8,7 +8,7 @@ import ./rules/afternoon { Move }
 var stand_in = Journal { seed: random_seed() }
 
 // The save as it's written, with any moves that the rules refuse.
-live saved = storage.slot("afternoon", @stand_in, on.outside_change: open_save())
+live saved = storage.slot("afternoon", @stand_in, from_text: read_save, on.outside_change: open_save())
 
 // The latest damaged text. If `saved` can't read a text at all, it puts it here by itself.
 live aside = storage.slot("afternoon.unread", "", from_text: read_verbatim, to_text: verbatim)
