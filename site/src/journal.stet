@@ -11,7 +11,14 @@ import ./rules/rulebook
 
 pub data Journal is Json { seed: u32, skill: Skill = :attentive, moves: List<Move> = [] }
 
-pub fn read_save(text: Str) -> Journal? { json.try_decode<Journal>(text) }
+// The page always writes these, so a save without one is damaged. A Journal's defaults would hide
+// that.
+data RequiredParts is Json { seed: u32, skill: Skill, moves: List<Move> }
+
+pub fn read_save(text: Str) -> Journal? {
+  if json.try_decode<RequiredParts>(text) is none { return none }
+  json.try_decode<Journal>(text)
+}
 
 // This passes over a move that the rules refuse, so a journal from storage has to be mended first.
 pub fn Journal.replay(self) -> Afternoon {

@@ -56,7 +56,7 @@ test "a save that can't be read gives a new game" {
 
 test "a tab that missed a new game doesn't predict for a hand that it hasn't shown" {
   tab = open_sample()
-  tab.store(:local, "afternoon", `{"seed":2}`, is_heard: false)
+  tab.store(:local, "afternoon", json.encode(Journal { seed: 2 }), is_heard: false)
   driver.predict(tab, 2)
   expect status(tab) == "You will lead. All four inks are dealt, from 1 to 5."
   expect held(tab)[0] == "Red 2, red ink"
