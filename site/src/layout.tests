@@ -282,6 +282,36 @@ test "on a phone, the four hands of a try can be read at once, and played from" 
   expect tab.count(css(".hand li")) == 7 and tab.bounding_box(css(".hand")) == hand
 }
 
+const try_parts = ".detour-bar, .rival h2, .their-cards li, .prompt, .hand li"
+
+const room_parts = ".played li, .tally, .hint, .on-floor span"
+
+// Returns those of the parts that are outside the window, or that overlap another.
+fn out_of_view(tab: BrowserTab, parts: Str, width: Int, height: Int) -> List<BoundingBox> {
+  window = BoundingBox { x: 0.0, y: 0.0, width: F64(width), height: F64(height) }
+  boxes = tab.bounding_boxes(css(parts))
+  boxes.filter(box => not is_inside(box, window) or boxes.count(other => other.overlaps(box)) > 1)
+}
+
+test "on a laptop, the four hands of a try can be read at once, and from 1280 by 720 the room too" {
+  set_time_limit(2m)
+  (width, height) = each((1280, 720), (1024, 768), (640, 640))
+  tab = open_game(after_deals(3, 4))
+  tab.set_reduced_motion(true)
+  tab.resize(width, height)
+  driver.try_again(tab, 4, round: 1)
+  tab.click("Show their cards")
+  expect driver.status(tab) == "You must follow blue. Wren’s 7 is winning."
+  expect tab.is_visible("Second try: this doesn't count")
+  expect tab.count(css(".hand li .forecast")) == 8 and tab.count(css(".their-cards li")) == 23
+  expect out_of_view(tab, try_parts, width, height) == []
+  if width == 1280 {
+    expect tab.name_of(css(".played .seat-3 svg")).starts_with("Blue 7")
+    expect tab.bounding_boxes(css(room_parts)).size == 1 + 4 + 2
+    expect out_of_view(tab, "{try_parts}, {room_parts}", width, height) == []
+  }
+}
+
 test "a double tap on the way back makes no real move, however far a try has been scrolled" {
   set_time_limit(2m)
   game = after_deals(3, 1)
