@@ -1,5 +1,5 @@
 import json
-import test_tabs { BoundingBox, BrowserTab, css }
+import test_tabs { BoundingBox, BrowserTab, becomes_true, css }
 import ./driver { after_deals, open_game, open_sample, played_on, sample_after }
 import ./journal { Journal }
 import ./rules/glass { Pane }
@@ -310,6 +310,80 @@ test "on a laptop, the four hands of a try can be read at once, and from 1280 by
     expect tab.bounding_boxes(css(room_parts)).size == 1 + 4 + 2
     expect out_of_view(tab, "{try_parts}, {room_parts}", width, height) == []
   }
+}
+
+// Resizes the window to each of these heights, and returns those at which something is out of view.
+fn heights_too_short(tab: BrowserTab, width: Int, heights: [Int]) -> List<Int> {
+  heights.filter(height => {
+    tab.resize(width, height)
+    parts = if width >= 1280 and height >= 720 { "{try_parts}, .room" } else { try_parts }
+    not out_of_view(tab, parts, width, height).is_empty()
+      or tab.overflows_horizontally(css("html, .ink-tag"))
+  })
+}
+
+test "the four hands of a try fit any window from 360 by 640 up" {
+  set_time_limit(2m)
+  tab = open_game(after_deals(3, 4))
+  tab.set_reduced_motion(true)
+  driver.try_again(tab, 4, round: 1)
+  tab.click("Show their cards")
+
+  // A layout is tightest on either side of a size at which it changes.
+  widths: List<Int> = each(
+    [360, 430, 544, 545, 600, 700, 800, 900],
+    [992, 993, 1039, 1040, 1150, 1279],
+    [1280, 1320, 1440, 1599, 1600, 2560],
+  )
+  heights = [640, 704, 705, 719, 720, 768, 879, 880, 896, 1023, 1024, 1400]
+  for width in widths {
+    expect (width, heights_too_short(tab, width, heights)) == (width, [])
+  }
+}
+
+test "turning the rivals' cards over brings all four hands into view, from anywhere on the page" {
+  set_time_limit(2m)
+  (width, height) = each((640, 640), (1024, 768), (1280, 720))
+  tab = open_game(after_deals(3, 4))
+  tab.set_reduced_motion(true)
+  tab.resize(width, height)
+  driver.try_again(tab, 4, round: 1)
+  tab.scroll_by(css("html"), 0.0, 2000.0)
+  tab.click("Show their cards")
+  expect out_of_view(tab, try_parts, width, height) == []
+}
+
+test "at 1280 by 720, nothing in the room is covered in a try with the rivals' cards showing" {
+  set_time_limit(2m)
+  (deal, round) = each((1, 0), (4, 0), (4, 7))
+  tab = open_game(after_deals(3, 4))
+  tab.set_reduced_motion(true)
+  tab.resize(1280, 720)
+  driver.try_again(tab, deal, round: round)
+  tab.click("Show their cards")
+  expect_clear_room(tab)
+  if round == 0 {
+    tab.click(css(".numbers button", text: "3"))
+    expect_clear_room(tab)
+    return
+  }
+
+  // Every seat has a card on the table before each round is gathered.
+  for _ in 0..2 {
+    tab.click(driver.playable(tab)[0])
+    expect becomes_true(10s, () => tab.count(css(".played li")) == 4)
+    expect_clear_room(tab)
+    driver.wait_for_turn(tab)
+    expect_clear_room(tab)
+  }
+
+  expect tab.is_visible(css(".result"))
+}
+
+fn expect_clear_room(tab: BrowserTab) {
+  if tab.is_visible("Hint") { tab.click("Hint") }
+  expect cut_off(tab) + collisions(tab) == []
+  expect out_of_view(tab, ".detour-bar, .their-cards, .room, .prompt", 1280, 720) == []
 }
 
 test "a double tap on the way back makes no real move, however far a try has been scrolled" {
