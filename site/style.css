@@ -54,7 +54,7 @@ dialog { border-color: var(--rule); background: var(--wall); color: var(--paper)
 
 .panel h2 { margin: 0; font-size: 1.15rem; line-height: 1.2 }
 
-@container (max-width: 42rem) {
+@container (max-width: 42rem) or (max-height: 22.5rem) {
   .panel { gap: 0.35rem; padding: 0.6rem 0.7rem }
   .panel h2 { font-size: 1.05rem }
 }

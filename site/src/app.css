@@ -16,9 +16,20 @@ aside { display: grid; align-content: start; gap: 0.6rem; padding-bottom: 0.6rem
   aside { grid-template-columns: repeat(auto-fit, minmax(min(23rem, 100%), 1fr)); align-items: start }
 }
 
-/* A phone can't fit the room between the rivals' cards and the player's, so it goes below them. */
-@media (max-width: 34rem) {
-  .page:has(:global(.their-cards)) { display: flex; flex-direction: column }
-  main:has(> :global(.their-cards)) > :global(.room) { flex: none; order: 1; margin-bottom: 0.6rem }
-  main:has(> :global(.their-cards)) + aside { order: 1 }
+/* The room gives up some of its height to the rivals' cards. */
+main:has(> :global(.their-cards)) > :global(.room) { min-height: 20rem }
+
+@media (34rem < width <= 62rem) {
+  main:has(> :global(.their-cards)) > :global(.room) { height: clamp(23rem, 100svh - 41rem, 33rem) }
+}
+
+/* Where it still can't fit between their cards and the player's, it goes below them. Their three
+   hands take up to three rows, or two from 65rem, or one from 80rem. */
+@media (width <= 34rem), (width < 65rem) and (height < 64rem), (width < 80rem) and (height < 55rem), (height < 45rem) {
+  main:has(> :global(.their-cards)) > :global(.room) { flex: 1 0 auto; order: 1; min-height: 23rem; margin-bottom: 0.6rem }
+
+  @media (max-width: 62rem) {
+    .page:has(:global(.their-cards)) { display: flex; flex-direction: column }
+    main:has(> :global(.their-cards)) + aside { order: 1 }
+  }
 }

@@ -318,7 +318,7 @@ fn heights_too_short(tab: BrowserTab, width: Int, heights: [Int]) -> List<Int> {
     tab.resize(width, height)
     parts = if width >= 1280 and height >= 720 { "{try_parts}, .room" } else { try_parts }
     not out_of_view(tab, parts, width, height).is_empty()
-      or tab.overflows_horizontally(css("html, .ink-tag"))
+      or tab.overflows_horizontally(css("html, .ink-tag, .forecast"))
   })
 }
 

@@ -8,6 +8,11 @@ h2 :global(.light-name) { margin-left: 0.3rem; font-weight: 400 }
 /* A hand keeps its height when it runs out, so that the room stays still. */
 .rival :global(.open-hand) { gap: 2px; min-height: 4.8rem }
 
+/* From a laptop's width up, the three hands share one row, which leaves space for the room. */
+@media (min-width: 80rem) {
+  .their-cards { flex-wrap: nowrap }
+}
+
 @media (max-width: 34rem) {
   label { order: 1; flex: 100% }
 }

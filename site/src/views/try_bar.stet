@@ -12,11 +12,11 @@ pub view TryBar(attempt: SecondTry) {
   var shows_cards = false
   live deal = attempt.journal.replay().deal
 
-  // The switch can be reached from anywhere on the page, and a phone has the four hands at its top.
+  // The switch can be reached from anywhere on the page, and the four hands are at its top.
   task bring_hands_into_view {
     run while @shows_cards
 
-    if Window.matches_media("(max-width: 34rem)") { Window.scroll("html", 0, 0) }
+    Window.scroll("html", 0, 0)
   }
 
   <DetourBar>
