@@ -5,6 +5,8 @@ A mark is judged by its pixels: the page is pictured with it, and again without 
 """
 
 import json
+import pathlib
+import re
 
 from chromium import Window, finish, start_browser
 
@@ -39,6 +41,9 @@ sheet.replaceSync(".past::before { visibility: hidden }")
 document.adoptedStyleSheets = [sheet]
 """
 
+# Any other mark goes with its class. The arrow keeps its space, so that nothing beside it moves.
+HIDE_MARK = {"led": HIDE_ARROW, "pressed": "marked.ariaPressed = 'false'"}
+
 
 def force_colors(window, theme):
     media = {
@@ -51,10 +56,10 @@ def force_colors(window, theme):
 def can_be_seen(window, selector, mark):
     clip = window.run(FIND_MARK % json.dumps(selector))
     pictures = [window.call("Page.captureScreenshot", clip=clip)["data"]]
-    window.run("window.classes = marked.className")
-    window.run(HIDE_ARROW if mark == "led" else f"marked.classList.remove('{mark}')")
+    window.run("window.was = {className: marked.className, ariaPressed: marked.ariaPressed}")
+    window.run(HIDE_MARK.get(mark, f"marked.classList.remove('{mark}')"))
     pictures.append(window.call("Page.captureScreenshot", clip=clip)["data"])
-    window.run("marked.className = classes; document.adoptedStyleSheets = []")
+    window.run("Object.assign(marked, was); document.adoptedStyleSheets = []")
     return window.run(COUNT_CHANGES % json.dumps(pictures)) >= 12
 
 
@@ -73,15 +78,42 @@ THIRD_ROUND = [
     (".played .seat-2.best:has([aria-label^='Blue 5'])", "best"),
 ]
 
+LOOK = "await press('Look back at round 3')"
+
+# Each has the moves so far, what to press, and the marks that are then on the page.
+SCENES = [
+    (13, "", THIRD_ROUND),
+    (13, "", [(".player.active", "active"), (".changed", "changed"), (".hand", "your-turn")]),
+    (31, "", [(".off-color", "off-color")]),
+    (0, "await press('2')", [(".numbers [aria-pressed=true]", "pressed")]),
+    (0, "await press('New afternoon')", [(".segmented [aria-pressed=true]", "pressed")]),
+    (13, "await press('Bribe the cat')", [(".leader", "leader")]),
+    (26, "", [(".lit", "lit")]),
+    (26, LOOK, [(".chosen", "chosen"), (".barred", "barred"), (".winner", "winner")]),
+]
+
+# The first two only color a number that says the same, and the last hides the title on a phone.
+NOT_MARKS = {"gain", "loss", "on-detour"}
+
+
+def untested_marks():
+    """Returns the classes that a view turns on and off, and that no scene has."""
+    views = pathlib.Path(__file__).parent.parent.glob("site/src/**/*.stet")
+    classes = {it for view in views for it in re.findall(r"\bclass\.([\w-]+)=", view.read_text())}
+    return classes - NOT_MARKS - {mark for _, _, marks in SCENES for _, mark in marks}
+
+
 with start_browser() as browser:
     window = Window(browser)
     moves = window.play_plainly()
-    faults = []
+    faults = [f"No scene has the mark .{mark}." for mark in untested_marks()]
     for theme in ("dark", "light"):
         force_colors(window, theme)
-        window.open(moves[:13])
-        for selector, mark in THIRD_ROUND:
-            if not can_be_seen(window, selector, mark):
-                faults.append(f"In a {theme} theme, {selector} has no mark.")
+        for count, steps, marks in SCENES:
+            window.open(moves[:count])
+            window.run(f"{steps}; await sleep(0)")
+            for selector, mark in marks:
+                if not can_be_seen(window, selector, mark):
+                    faults.append(f"In a {theme} theme, {selector} has no mark.")
 
 finish(faults)
