@@ -70,3 +70,8 @@ dialog { border-color: var(--rule); background: var(--wall); color: var(--paper)
 .schedule th:first-child { width: 3.6em }
 .sheet tr { --row-background: transparent; height: auto; background: none }
 .sheet tr:has(.now) { border-radius: 0.4rem; background: #ffffff12; box-shadow: inset 0 0 0 1px #e9c27a66 }
+
+/* Forced colors remove shadows and backgrounds, so a mark that's drawn with one needs an outline there. */
+@media (forced-colors: active) {
+  .sheet tr:has(.now) { outline: 2px solid CanvasText; outline-offset: -1px }
+}

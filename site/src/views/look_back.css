@@ -42,3 +42,7 @@ h3 { margin: 0; font-size: 1.1em; line-height: inherit }
   .caption { display: flex; align-items: baseline; gap: 0.5rem; margin-bottom: 1px }
   .tally { margin-left: auto }
 }
+
+@media (forced-colors: active) {
+  .winner :global(.chosen .mark) { outline: 2px solid CanvasText }
+}

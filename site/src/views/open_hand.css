@@ -6,3 +6,7 @@ li { position: relative; margin: 0 }
 .chosen .mark { background: var(--paper); color: var(--lead) }
 .barred :global(.tagged) { filter: brightness(0.65) }
 .barred .mark { font-size: 1.1rem; line-height: 0.7 }
+
+@media (forced-colors: active) {
+  .chosen :global(.tagged) { outline: 2px solid CanvasText; outline-offset: 1px }
+}

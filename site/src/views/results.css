@@ -12,3 +12,7 @@ footer button { padding-inline: min(1rem, 2.5cqw); font-size: min(1rem, 4.8cqw) 
 
 /* The last cards leave the table first. */
 @keyframes appear { from, 55% { opacity: 0; scale: 0.94 } }
+
+@media (forced-colors: active) {
+  .lit .medallion { outline: 2px solid CanvasText; outline-offset: 1px }
+}

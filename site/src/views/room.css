@@ -68,3 +68,9 @@ li {
   from, 60% { opacity: 1 }
   to { translate: calc(var(--x) * 39%) calc(var(--y) * 41%); scale: 0.2 }
 }
+
+/* The table keeps its own colors, so a ring has both of the theme's, and one of them stands out. */
+@media (forced-colors: active) {
+  .best::before { content: ""; position: absolute; inset: -3px; border: 3px solid Canvas; border-radius: inherit; outline: 3px solid CanvasText }
+  .active .portrait { border-color: Canvas; outline: 4px solid CanvasText }
+}

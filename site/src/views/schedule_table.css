@@ -13,3 +13,8 @@ button :global(svg) { width: 1em; height: 1em }
 @media (max-width: 62rem) {
   .schedule :global(td) { height: 1.6rem }
 }
+
+@media (forced-colors: active) {
+  .won { outline: 1px solid CanvasText; outline-offset: -1px }
+  .led::before { forced-color-adjust: none; background: CanvasText }
+}
