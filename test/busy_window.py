@@ -44,6 +44,9 @@ HURRY = "await press('Hurry'); await until(() => !button('Hurry'))"
 PLAY_LAST = "playable().at(-1).click(); await until(() => button('Hurry'))"
 PREDICT_3 = "await press('3'); await press('Predict'); await until(() => !button('Predict'))"
 BRIBE = "await press('Bribe the cat'); await sleep(0)"
+ASK_TO_START = "await press('New afternoon'); await sleep(0)"
+NEXT_DEAL = f"await press('Next deal'); {PREDICT_3}"
+PLAY_ANOTHER = f"await press('Play another afternoon'); {PREDICT_3}"
 
 # Each has the moves so far, how the second window gets ready, what it's held up in, and a way for
 # me to play on in the first.
@@ -55,15 +58,29 @@ WAYS_TO_SAVE = {
     "the predictions": (0, "await press('2')", "button('Predict').click()", PREDICT_3),
     "a card": (1, "", "playable()[0].click()", PLAY_LAST),
     "a bribe": (1, BRIBE, "all('.panes button')[0].click()", PLAY_LAST),
-    "the next deal": (26, "", "button('Next deal').click()", f"await press('Next deal'); {PREDICT_3}"),
+    "the next deal": (26, "", "button('Next deal').click()", NEXT_DEAL),
+    "a new afternoon": (1, ASK_TO_START, "button('Deal the cards').click()", PLAY_LAST),
+    "another afternoon": (137, "", "button('Play another afternoon').click()", PLAY_ANOTHER),
 }
 
-NEW_AFTERNOON = "await press('New afternoon'); await press('Deal the cards')"
+NEW_AFTERNOON = f"{ASK_TO_START}; await press('Deal the cards'); await until(() => !button('Cancel'))"
 
 # A window hears of one write at a time, so the save may have to wait behind others.
 OTHER_WRITES = "for (let count = 0; count < 6; count++) { await press('Sound'); await sleep(0) }"
 
 GAME = "await sleep(50); return [localStorage.afternoon, text('.clock, .prompt'), hand()]"
+
+SAVED_MOVES = "return JSON.parse(localStorage.afternoon).moves"
+
+
+def settles_on(expected, window, script):
+    """Gives a late save the time to do its harm, and a slow machine the time to catch up."""
+    for _ in range(10):
+        time.sleep(0.3)
+        if window.run(script) == expected:
+            return True
+    return False
+
 
 with start_browser(HoldingSite) as browser:
     first, second = Window(browser), Window(browser)
@@ -89,8 +106,7 @@ with start_browser(HoldingSite) as browser:
             time.sleep(0.2)
             may_go_on.set()
             assert "exceptionDetails" not in browser.answer(busy)
-            time.sleep(0.3)
-            if [second.run(GAME), first.run(GAME)] != [accepted, accepted]:
+            if not settles_on(accepted, second, GAME) or first.run(GAME) != accepted:
                 faults.append(f"A window that was busy with {name} undid my {mine}.")
 
     # What I press in the busy window itself comes just as the rival's card is about to be saved.
@@ -99,11 +115,11 @@ with start_browser(HoldingSite) as browser:
     for name, get_ready, expected in [
         ("Hurry", "", moves[:31]),
         ("Look back at deal 1", "", moves[:odile]),
-        ("Deal the cards", "await press('New afternoon')", []),
+        ("Deal the cards", ASK_TO_START, []),
     ]:
         first.open(moves[:odile])
-        first.run(f"{get_ready}; {PAUSE_IS_UP}; endPauses(); await press('{name}'); await sleep(300)")
-        if first.run("return JSON.parse(localStorage.afternoon).moves") != expected:
+        first.run(f"{get_ready}; {PAUSE_IS_UP}; endPauses(); await press('{name}')")
+        if not settles_on(expected, first, SAVED_MOVES):
             faults.append(f"A rival's card got ahead of a press on {name}.")
 
 finish(faults)
