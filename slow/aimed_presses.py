@@ -18,7 +18,7 @@ const due = performance.now() + %d
 await press("New afternoon")
 await sleep(due - performance.now())
 await press("Deal the cards")
-await sleep(0)
+await sleep(200)
 return !button("Deal the cards")
 """
 

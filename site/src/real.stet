@@ -8,7 +8,8 @@ import ./rules/afternoon { Move }
 var stand_in = Journal { seed: random_seed() }
 
 // The save as it's written, with any moves that the rules refuse.
-live saved = storage.slot("afternoon", @stand_in, from_text: read_save, on.outside_change: open_save())
+live saved =
+  storage.slot("afternoon", @stand_in, from_text: read_save, on.outside_change: open_save())
 
 // The latest damaged text. If `saved` can't read a text at all, it puts it here by itself.
 live aside = storage.slot("afternoon.unread", "", from_text: read_verbatim, to_text: verbatim)
@@ -30,7 +31,11 @@ pub type Damage = refused_move | unreadable
 // This outlasts the damaged save, until the player dismisses it.
 pub var damage: Damage? = none
 
+// This goes up with each save that's heard from another tab, and not with this tab's own moves.
+var saves_opened = 0
+
 fn open_save() {
+  @saves_opened += 1
   @unsaved = none
   if @saved.is_unreadable {
     @damage = :unreadable
@@ -81,8 +86,14 @@ fn set_save_aside() -> Bool {
 // `next` is dropped if another tab has a newer game.
 pub fn go_on(next: Journal) { _ = save(next) }
 
-// Returns false, and keeps the saved game, if that isn't the one that was on the page.
-pub fn start(skill: Skill) -> Bool { save(Journal { seed: random_seed(), skill }) }
+fn start(skill: Skill) -> Bool { save(Journal { seed: random_seed(), skill }) }
+
+// Returns false, and keeps the saved game, if another tab has saved one that wasn't on the page.
+pub fn start_over(skill: Skill) -> Bool {
+  opened = @saves_opened
+  await hear_other_tabs()
+  @saves_opened == opened and start(skill)
+}
 
 task open_first_save { open_save() }
 

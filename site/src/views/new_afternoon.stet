@@ -14,8 +14,10 @@ pub view NewAfternoon(on.close) {
   var chosen = real.journal.skill
 
   // If a newer game turns up, the dialog stays open to warn of losing it.
-  fn begin() {
-    if real.start(@chosen) { on.close() }
+  action begin() {
+    skip if running
+
+    if await real.start_over(@chosen) { on.close() }
   }
 
   <dialog.Dialog aria-label="Choose your rivals" on.close={on.close()}>

@@ -55,7 +55,7 @@ pub view FinalResult() {
     </ul>
     <footer>
       <LookBackButton/>
-      <button class="primary" on.click={_ = real.start(real.journal.skill)}>
+      <button class="primary" on.click={_ = await real.start_over(real.journal.skill)}>
         "Play another afternoon"
       </button>
     </footer>
