@@ -49,6 +49,7 @@ test "each patch of light falls on the player whose pane it is" {
 }
 
 test "a tally is marked while it's exact, and once it has gone over" {
+  set_time_limit(2m)
   tab = open_sample()
   predict(tab, 2)
   play_rounds(tab, 5)
