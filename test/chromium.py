@@ -46,6 +46,11 @@ while (!button("Play another afternoon")) {
 return JSON.parse(localStorage.afternoon).moves
 """
 
+# A window that's still leaving the game would deal a new afternoon if it saw the save go.
+CLEAR_OTHER_KEYS = """
+for (const key of Object.keys(localStorage)) if (key != "afternoon") localStorage.removeItem(key)
+"""
+
 
 class Site(http.server.SimpleHTTPRequestHandler):
     def log_message(self, *_):
@@ -113,7 +118,7 @@ class Window:
         if moves is not None:
             self.leave()
             save = json.dumps({"seed": 3, "skill": skill, "moves": moves})
-            self.run(f"localStorage.clear(); localStorage.afternoon = {json.dumps(save)}")
+            self.run(f"{CLEAR_OTHER_KEYS}; localStorage.afternoon = {json.dumps(save)}")
         self.call("Page.navigate", url=self.browser.url)
         self.run("await until(() => text('.clock'))")
 
