@@ -72,6 +72,13 @@ GAME = "await sleep(50); return [localStorage.afternoon, text('.clock, .prompt')
 
 SAVED_MOVES = "return JSON.parse(localStorage.afternoon).moves"
 
+TWO_CARDS = "button('Gold 2, red ink').click(); button('Blue 2, blue ink').click()"
+
+AFTER_TWO_CARDS = """
+const saved = JSON.parse(localStorage.afternoon).moves
+return [saved.length, all(".played svg")[0]?.ariaLabel, hand().length, text(".notice, .refusal")]
+"""
+
 
 def settles_on(expected, window, script):
     """Gives a late save the time to do its harm, and a slow machine the time to catch up."""
@@ -121,5 +128,11 @@ with start_browser(HoldingSite) as browser:
         first.run(f"{get_ready}; {PAUSE_IS_UP}; endPauses(); await press('{name}')")
         if not settles_on(expected, first, SAVED_MOVES):
             faults.append(f"A rival's card got ahead of a press on {name}.")
+
+    # Both clicks come in one turn of the browser, so the first can't have been saved.
+    first.open(moves[:1])
+    first.run(TWO_CARDS)
+    if not settles_on([2, "Gold 2, red ink", 4, ""], first, AFTER_TWO_CARDS):
+        faults.append("Of two cards that were pressed at once, it wasn't just the first that was played.")
 
 finish(faults)

@@ -63,10 +63,11 @@ test "the page says when a save can't be read" {
   expect set_aside(tab) == "not a game" and notices(tab) == [wholly_lost]
 }
 
-test "a save without its skill or its moves can't be read, and is set aside" {
+test "a save can't be read without its skill, its moves or its last move, and is set aside" {
   set_time_limit(2m)
   whole = json.encode(after_deals(3, 4))
   text = each(
+    whole.replace(`"gather"]`, `"gathfr"]`),
     whole.replace("moves", "movfs"),
     whole.replace("skill", "skilm"),
     Text(`{"seed":3,"skill":"sharp","moves":null}`),
@@ -85,6 +86,15 @@ test "a save with an empty list of moves is sound, and keeps its skill" {
   predict(tab, 2)
   expect notices(tab) == [] and set_aside(tab) is none
   expect saved_game(tab) == after_deals(3, 1, skill: :sharp).first(1)
+}
+
+test "a save with an unknown part is sound, and its text is kept as replaced" {
+  text = `{"moves":[],"note":"x","skill":"sharp","seed":3}`
+  tab = open_save(text)
+  expect notices(tab) == [] and held(tab)[0] == "Gold 2, red ink"
+  predict(tab, 2)
+  expect saved_game(tab) == after_deals(3, 1, skill: :sharp).first(1) and set_aside(tab) is none
+  expect tab.stored(:local, "afternoon.replaced") == text
 }
 
 test "a first visit or a sound save has no notice, and sets nothing aside" {

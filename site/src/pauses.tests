@@ -1,10 +1,30 @@
 // Outside a look, the game never stands still unless it's waiting for the player.
 import json
-import test_tabs { becomes_true, role }
+import test_tabs { becomes_true, role, wait }
 import ./driver { after_deals, open_sample, predict, saved_game, status, wait_for_turn }
 import ./journal { Journal }
 
 with test_tabs
+
+test "a rival follows in 0.7 seconds, a round is gathered in 1.8, and its winner leads in 1.4" {
+  tab = open_sample()
+  predict(tab, 2)
+  tab.click("Gold 2, red ink")
+  for (pause, prompt) in [
+    (700ms, "Gold was led. Odile is thinking…"),
+    (700ms, "Gold was led. Barnaby is thinking…"),
+    (700ms, "Gold was led. Wren is thinking…"),
+    (1800ms, "Wren wins with the gold 5."),
+    (1400ms, "Wren is choosing a lead…"),
+  ] {
+    wait(pause - 10ms)
+    expect status(tab) == prompt
+    wait(10ms)
+    expect status(tab) != prompt
+  }
+
+  expect status(tab) == "You have no red in this light, so throw away any card."
+}
 
 test "the rivals play on after a tab finds a refused move that it hadn't heard of" {
   tab = open_sample()

@@ -36,6 +36,31 @@ test "the game goes on when nothing can be saved" {
   expect status(tab) == "You must follow blue. Barnaby’s 5 is winning."
 }
 
+test "a tab whose save has failed keeps its own game until a reload, and spares another tab's" {
+  set_time_limit(2m)
+  first = open_sample()
+  driver.predict(first, 2)
+  first.set_storage_full(true)
+  first.click("Gold 2, red ink")
+  wait_for_turn(first)
+  expect first.is_visible("Your changes couldn't be saved on this device.")
+
+  first.set_storage_full(false)
+  second = open_tab("/")
+  expect status(second) == "Your lead. Play any card."
+  second.click("Blue 2, blue ink")
+  wait_for_turn(second)
+  seconds_game = saved_game(second)
+
+  first.click("Gold 4, gold ink")
+  wait_for_turn(first)
+  expect status(first) == "You must follow blue. Barnaby’s 5 is winning."
+  expect saved_game(first) == seconds_game
+  first.reload()
+  expect status(first) == "You have no blue in this light, so throw away any card."
+  expect game_on(first) == game_on(second)
+}
+
 test "a first visitor can play when nothing can be saved" {
   tab = open_blank_tab()
   tab.set_storage_full(true)

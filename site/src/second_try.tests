@@ -1,5 +1,5 @@
 import json
-import test_tabs { BrowserTab, css, role, wait }
+import test_tabs { BrowserTab, becomes_true, css, role, wait }
 import ./driver {
   after_deals, bribe, bribed_sample, held, labels, open_game, play_rounds, playable, predict,
   sample_after, second_deal, table_rows, try_again,
@@ -92,6 +92,23 @@ test "repeating the player's moves repeats the rivals', in a deal that isn't the
   expect past_rounds(tab) == at_table
   expect tab.texts(css(".result li")) == ["You −4", "Odile −2", "Barnaby +15", "Wren +20"]
   expect table_rows(tab, ".scores")[4] == "Total −18 6 22 34"
+}
+
+test "the earlier of two equal cards wins, in a look and in a try of that round" {
+  set_time_limit(2m)
+  tab = open_game(after_deals(3, 3))
+  text = tab.stored(:local, "afternoon")
+  driver.press_round(tab, 6)
+  expect tab.texts(css(".step p")) == ["Wren led. Wren wins with the earlier blue 6."]
+  expect tab.name_of(css(".look .seat-3 .chosen svg")) == "Blue 6, green ink"
+  expect tab.name_of(css(".look .seat-0 .chosen svg")) == "Blue 6, blue ink"
+  expect tab.texts(css(".look :is(.seat-0, .seat-3) .chosen .mark")) == ["Played", "Led, won"]
+  tab.click("Try again from here")
+  tab.click("Blue 6, blue ink")
+  expect becomes_true(5s, () => tab.count(css(".played li")) == 4)
+  expect driver.status(tab) == "Wren wins with the earlier blue 6."
+  expect tab.name_of(css(".played .best.seat-3 svg")) == "Blue 6, green ink"
+  expect tab.stored(:local, "afternoon") == text
 }
 
 test "a try of the last deal names no winner of the afternoon" {

@@ -65,6 +65,13 @@ test "a pane that has nothing left to shade can't be bought" {
   predict(tab, 2)
   play_rounds(tab, 4)
   tab.click("Bribe the cat")
+  expect tab.texts(css(".panes b")) == ["Ruby", "Amber", "Emerald", "Sapphire"]
+  expect tab.texts(css(".panes small")) == [
+    "Shades Barnaby now.",
+    "Its last card has been played.",
+    "Shades you now.",
+    "Shades Odile now.",
+  ]
   expect tab.texts(css(".panes :disabled b")) == ["Amber"]
 }
 

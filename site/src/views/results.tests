@@ -45,6 +45,17 @@ test "the afternoon ends with the standings, and another can be started" {
   expect table_rows(tab, ".scores")[4] == "Total 0 0 0 0" and held(tab).size == 5
 }
 
+test "the standings light up just the winners, and a tie is shared" {
+  (seed, headline, standings, winners) = each(
+    (31, "Odile and Wren share the afternoon", "Odile 33, Wren 33, Barnaby 11, You −16", 2),
+    (7, "The afternoon is yours!", "You 41, Barnaby 28, Odile 24, Wren 14", 1),
+  )
+  tab = open_game(after_deals(u32(seed), 4))
+  expect tab.texts(css(".result h2")) == [headline]
+  shown = tab.texts(css(".result li"))
+  expect shown.join(", ") == standings and tab.texts(css(".result .lit")) == shown[..winners]
+}
+
 test "a later deal's result is its own, and lights up those who were right" {
   tab = open_game(after_deals(3, 3))
   expect tab.texts(css(".result .lit")) == ["Barnaby +15", "Wren +20"]
