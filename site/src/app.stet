@@ -1,6 +1,7 @@
 // Tricks Under Colored Glass, a card game in which drifting sunlight changes the suits.
-import ./game
+import ./detour
 import ./journal { Journal }
+import ./moves
 import ./real
 import ./rivals/strategy { choose_card, choose_prediction }
 import ./rules/seats { you }
@@ -43,10 +44,10 @@ claim before real.save(next) {
 // The real afternoon only changes by a move of its own or by starting a new one, and it waits while
 // the player looks back or tries again.
 claim never uses real.save except [real.go_on, real.start]
-claim before real.go_on(_) { game.detour is none }
+claim before real.go_on(_) { detour.current is none }
 
 // Every move is saved by the one action that first stops to hear the other tabs.
-claim never uses real.go_on except [game.go_on_to]
+claim never uses real.go_on except [moves.go_on_to]
 claim before real.go_on(_) { real.hear_other_tabs returned _ }
 
 view Page() {
@@ -55,8 +56,8 @@ view Page() {
     <main>
       <SaveNotices/>
       // A try has a room of its own, so no hint, offer or chosen number passes to the real one.
-      match game.detour {
-        some(:look(past, step)) => <LookBack key={game.looks_opened} past={past} step={step}/>
+      match detour.current {
+        some(:look(past, step)) => <LookBack key={detour.looks_opened} past={past} step={step}/>
         some(:second_try(attempt)) => {
           <TryBar attempt={attempt}/>
           <Room/>
@@ -64,7 +65,7 @@ view Page() {
         }
         none => {
           // When a detour ends, the room takes the focus, unless its panel does.
-          <Room autofocus={game.looks_opened > 0}/>
+          <Room autofocus={detour.looks_opened > 0}/>
           <Hand/>
         }
       }

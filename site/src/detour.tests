@@ -2,8 +2,8 @@
 import json
 import test_tabs { BrowserTab, css, open_tab, role, wait }
 import ./driver {
-  after_deals, bribed_sample, labels, look_back, open_game, sample_after, saved_game, second_deal,
-  wait_for_turn, held, play_rounds, playable, press_round, status, try_again,
+  after_deals, bribed_sample, labels, open_game, sample_after, saved_game, second_deal,
+  wait_for_turn, held, play_rounds, playable, press_round, status,
 }
 import ./journal { Journal }
 
@@ -11,7 +11,7 @@ with test_tabs
 
 // Each test that calls this runs twice: with a look at the first deal, and with a try of it.
 fn make_detour(tab: BrowserTab) {
-  look_back(tab, 1, round: 2)
+  driver.look_back(tab, 1, round: 2)
   if each(false, true) {
     tab.click("Try again from here")
     tab.click("Show their cards")
@@ -53,7 +53,7 @@ test "another tab plays on during a try, and neither disturbs the other" {
   set_time_limit(2m)
   first = open_game(after_deals(3, 2).first(31))
   second = open_tab("/")
-  try_again(first, 1, round: 1)
+  driver.try_again(first, 1, round: 1)
 
   // The real rivals move while the try's are pausing.
   first.click("Gold 2, red ink")
@@ -68,7 +68,7 @@ test "another tab plays on during a try, and neither disturbs the other" {
   first.click("Back to the afternoon")
   expect first.is_visible("3:00 pm · Deal 2 of 4") and first.is_visible("Next deal")
 
-  try_again(first, 1, round: 2)
+  driver.try_again(first, 1, round: 2)
   first.click("Show their cards")
   second.click("New afternoon")
   second.click("Deal the cards")
@@ -77,7 +77,7 @@ test "another tab plays on during a try, and neither disturbs the other" {
 
 test "a try's pause doesn't end in a move of the real afternoon" {
   tab = open_game(second_deal())
-  try_again(tab, 1, round: 1)
+  driver.try_again(tab, 1, round: 1)
   tab.click("Gold 2, red ink")
   wait(600ms)
   tab.click("Back to the afternoon")
@@ -89,7 +89,7 @@ test "a try's pause doesn't end in a move of the real afternoon" {
 
 test "a try's offer doesn't become a real one, even if the save goes back to that very turn" {
   tab = open_game(second_deal())
-  try_again(tab, 1, round: 2)
+  driver.try_again(tab, 1, round: 2)
   tab.click("Bribe the cat")
   tab.store(:local, "afternoon", json.encode(sample_after(7)))
   expect not is_on_detour(tab) and not tab.is_visible("Keep my sardine")
@@ -145,7 +145,7 @@ test "in a tab that has fallen behind, a round only opens if it's the one that w
     (sample_after(19), false),
   )
   tab = open_game(after_deals(3, 1))
-  if each(false, true) { try_again(tab, 1, round: 3) }
+  if each(false, true) { driver.try_again(tab, 1, round: 3) }
   tab.store(:local, "afternoon", json.encode(newer), is_heard: false)
   press_round(tab, 2)
   expect is_on_detour(tab) == is_same_deal and tab.is_visible("Round 2 of 5") == is_same_deal

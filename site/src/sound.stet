@@ -1,6 +1,7 @@
 // Each card rings like a glass as it's played, with a note for its color.
 import browser
 import storage
+import ./detour
 import ./game
 import ./rules/glass { Color }
 
@@ -25,7 +26,7 @@ pub fn toggle() {
 live last_play = game.board.plays.last()
 
 task ring_for_cards {
-  run while not game.is_looking
+  run while not detour.is_looking
   restart on @last_play
 
   if @last_play is some(play) { chime(play.color) }

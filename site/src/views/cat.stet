@@ -2,6 +2,7 @@
 import widgets/dialog
 import ../game
 import ../journal { Journal }
+import ../moves
 import ../rules/glass { Pane }
 import ../rules/schedule { Nap }
 import ../rules/scoring { bribe_cost }
@@ -61,7 +62,7 @@ view Offer(on.close) {
         <button
           class="plain tint-{pane.color.name}"
           disabled={nap is none}
-          on.click={game.bribe(pane)}
+          on.click={moves.bribe(pane)}
         >
           <b><LightName light={:through(pane)}/></b>
           <small>{words.nap_preview(game.board, nap)}</small>

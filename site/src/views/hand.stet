@@ -2,6 +2,8 @@
 import icons { Icon }
 import ../game
 import ../journal { Journal }
+import ../moves
+import ../pauses
 import ../rules/cards { Card }
 import ../rules/glass { Color, Pane, tint }
 import ../rules/seats { you }
@@ -23,7 +25,7 @@ var refusal: Refusal? = none
 var refusal_count = 0
 
 pub fn try_to_play(card: Card) {
-  if @choices.has(card) { return game.play(card) }
+  if @choices.has(card) { return moves.play(card) }
   if @is_your_turn and game.board.led() is some(led) {
     refuse(
       "That card is {tint(@light, card.ink).name} in this light, and you must follow {led.name}."
@@ -53,8 +55,8 @@ pub view Hand() {
         // The key has a screen reader announce each press, even if the words are the same.
         <p class="refusal" role="alert" key={@refusal_count}>{refusal.text}</p>
       }
-      if game.is_paused {
-        <button class="plain hurry" on.click={game.hurry()}>
+      if pauses.is_paused {
+        <button class="plain hurry" on.click={moves.hurry()}>
           <Icon name={icons.fast_forward}/>"Hurry"
         </button>
       }

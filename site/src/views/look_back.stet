@@ -1,6 +1,7 @@
 // A scored deal with its cards turned over, one step at a time.
 import icons { Icon }
 import widgets/shortcuts
+import ../detour
 import ../game
 import ../past_deal { PastDeal, Step }
 import ../rules/seats { Seat, all_seats }
@@ -20,7 +21,7 @@ var listener = shortcuts.Listener()
 
 // The whole page hears keys for this, so that they work wherever the focus is.
 pub fn step_by_key(key: KeyEvent) {
-  if game.is_looking and @listener.press(key, step_keys) is some(steps) { game.step_by(steps) }
+  if detour.is_looking and @listener.press(key, step_keys) is some(steps) { detour.step_by(steps) }
 }
 
 pub view LookBack(past: PastDeal, step: Step) {
@@ -39,13 +40,13 @@ pub view LookBack(past: PastDeal, step: Step) {
       </div>
       // At either end a button keeps the focus, which it would lose if it were disabled.
       <div class="controls">
-        <button aria-disabled={step == 0} on.click={game.step_by(-1)}>
+        <button aria-disabled={step == 0} on.click={detour.step_by(-1)}>
           <Icon name={icons.arrow_left}/>"Previous"
         </button>
-        <button aria-disabled={step == past.last_step()} on.click={game.step_by(1)}>
+        <button aria-disabled={step == past.last_step()} on.click={detour.step_by(1)}>
           "Next"<Icon name={icons.arrow_right}/>
         </button>
-        <button class="primary" on.click={game.try_again()}>"Try again from here"</button>
+        <button class="primary" on.click={detour.try_again()}>"Try again from here"</button>
       </div>
     </header>
     for seat in all_seats { <SeatAtStep past={past} step={step} seat={seat}/> }

@@ -1,5 +1,6 @@
 // The title, the clock, and the buttons that aren't moves in the game.
 import icons { Icon }
+import ../detour
 import ../game
 import ../rules/afternoon { deal_count }
 import ../sound
@@ -11,7 +12,7 @@ pub view Masthead() {
   var shows_help = false
   var is_starting_over = false
 
-  <header class.on-detour={game.detour is not none}>
+  <header class.on-detour={detour.current is not none}>
     <h1><img src="/icon.svg" alt=""/>"Tricks Under Colored Glass"</h1>
     <p class="clock">
       "{words.clock(game.afternoon)} · Deal {game.afternoon.deal_number() + 1} of {deal_count}"

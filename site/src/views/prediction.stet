@@ -1,5 +1,6 @@
 // Asks how many rounds the player will win.
 import ../game
+import ../moves
 import ../rules/scoring { Outcome, Wins, bribe_cost, penalty_per_miss }
 
 pub view Prediction() {
@@ -22,7 +23,7 @@ pub view Prediction() {
     <button
       class="primary"
       disabled={@chosen is none}
-      on.click={if @chosen is some(wins) { game.predict(wins) }}
+      on.click={if @chosen is some(wins) { moves.predict(wins) }}
     >
       "Predict"
     </button>

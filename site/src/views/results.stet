@@ -1,5 +1,7 @@
 // The panels that end a deal, a second try and an afternoon.
+import ../detour
 import ../game
+import ../moves
 import ../past_deal { PastDeal }
 import ../real
 import ../rules/afternoon { front_runners }
@@ -16,7 +18,7 @@ pub view DealResult() {
     <DealPoints outcomes={outcomes}/>
     <footer>
       <LookBackButton/>
-      <button class="primary" autofocus on.click={game.deal_again()}>"Next deal"</button>
+      <button class="primary" autofocus on.click={moves.deal_again()}>"Next deal"</button>
     </footer>
   </section>
 }
@@ -63,7 +65,7 @@ pub view FinalResult() {
 }
 
 view LookBackButton(...button) {
-  <button on.click={game.look_back(game.afternoon.deal_number())} ...>"Look back"</button>
+  <button on.click={detour.look_back(game.afternoon.deal_number())} ...>"Look back"</button>
 }
 
 view Standing(seat: Seat, points: Str, is_lit: Bool) {

@@ -1,4 +1,5 @@
 // The room: four players around the table, and the cards that they've put on it.
+import ../detour
 import ../game
 import ../rules/seats { Seat, all_seats }
 import ../rules/trick { best_play }
@@ -26,7 +27,7 @@ pub view Room(...section) {
     <div class="center">
       if game.stage == :predicting {
         <Prediction key={game.deal_key}/>
-      } else if game.detour is some(:second_try(attempt)) {
+      } else if detour.current is some(:second_try(attempt)) {
         if game.stage == :scored { <TryResult past={attempt.past}/> }
       } else if game.afternoon.is_over() {
         <FinalResult/>

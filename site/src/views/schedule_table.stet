@@ -2,6 +2,7 @@
 // In a deal that has been scored, pressing a row looks back at its round.
 import icons { Icon }
 import extra/data_table
+import ../detour
 import ../game
 import ../real
 import ../rules/board { Trick }
@@ -42,11 +43,11 @@ view RoundHeading(row: NumberedRow) {
   round = row.number + 1
 
   <span class.now={row.number == game.board.round()}>
-    if game.can_open_round(round) {
+    if detour.can_open_round(round) {
       <button
         class="plain row-link"
         aria-label="Look back at round {round}"
-        on.click={game.open_round(round)}
+        on.click={detour.open_round(round)}
       >
         {row.heading}<Icon name={icons.eye}/>
       </button>

@@ -1,6 +1,6 @@
 // Each player's points for each deal, and their totals.
 import extra/data_table
-import ../game
+import ../detour
 import ../real
 import ../rules/afternoon { deal_count }
 import ../rules/scoring { Outcome }
@@ -37,7 +37,7 @@ view LookBackLink(number: Size) {
     <button
       class="link"
       aria-label="Look back at deal {number + 1}"
-      on.click={game.look_back(number)}
+      on.click={detour.look_back(number)}
     >
       "Look back"
     </button>
