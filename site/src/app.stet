@@ -34,21 +34,22 @@ claim never uses choose_card except [Journal.automatic_move, Journal.advice]
 claim never uses choose_prediction except [Journal.predictions_with, Journal.advice]
 
 // The game is only saved by the one function that looks for a newer save first.
-claim never uses Storage.set except [real.save, sound.toggle]
+claim never uses Storage.set except [real.write, sound.toggle]
 
 // What's saved is a new game, or one that has just accepted a move.
-claim before real.save(next) {
+claim before real.write(next) {
   next.moves.is_empty() or any Journal.record(journal, _) returned true { journal == next }
 }
 
 // The real afternoon only changes by a move of its own or by starting a new one, and it waits while
 // the player looks back or tries again.
-claim never uses real.save except [real.go_on, real.start]
-claim before real.go_on(_) { detour.current is none }
+claim never uses real.write except [real.write_moves, real.write_new_afternoon]
+claim before real.write_moves(_) { detour.current is none }
 
-// Every move is saved by the one action that first stops to hear the other tabs.
-claim never uses real.go_on except [moves.go_on_to]
-claim before real.go_on(_) { real.hear_other_tabs returned _ }
+// Every move is saved by the one function that first stops to hear the other tabs.
+claim never uses real.write_moves except [real.save_moves]
+claim never uses real.save_moves except [moves.make]
+claim before real.write_moves(_) { real.hear_other_tabs returned _ }
 
 view Page() {
   <div class="page dark" on.keydown={step_by_key(event)}>

@@ -1,76 +1,92 @@
-// The moves that can be made in the game that's on the page.
+// The way from a press to its move. Every move goes through `make`, which works it out on a draft
+// of the game. A try's draft is then shown, and a real one goes to `real.save_moves`.
 import ./detour
-import ./game
 import ./journal { Journal }
 import ./real
-import ./rivals/strategy { choose_card, choose_prediction }
 import ./rules/afternoon { Move }
 import ./rules/cards { Card }
-import ./rules/deal { Deal }
 import ./rules/glass { Pane }
 import ./rules/seats { you }
 import ./second_try { SecondTry }
 
-fn make(move: Move) {
-  match detour.current {
-    some(:look(_, _)) => {}
-    some(:second_try(attempt)) => _ = make_in_try(attempt, move)
-    none => {
-      var next = copy real.journal
-      if next.record(move) { go_on_to(next) }
-    }
-  }
-}
+// The rivals only think once a request has been taken up, so one that's skipped costs nothing.
+type Request = given(Move) | prediction(Size) | one_pause | all_pauses
 
-fn make_in_try(take attempt: SecondTry, move: Move) -> Bool {
-  if not attempt.record(move) { return false }
-  detour.show_try(attempt)
-  true
-}
+pub fn predict(wins: Size) { make(:prediction(wins)) }
 
-// `next` is the real afternoon, some moves on. Those may have taken long to work out, so they're
-// dropped if it turns out that anything else has happened meanwhile, here or in another tab.
-action go_on_to(next: Journal) {
-  skip if running
+pub fn play(card: Card) { make(:given(:play(you, card))) }
 
-  // No thinking comes between hearing the other tabs and saving.
-  claim never uses choose_card
-  claim never uses choose_prediction
+pub fn bribe(pane: Pane) { make(:given(:bribe(pane))) }
 
-  seen = real.journal
-  await real.hear_other_tabs()
-  if detour.current is none and real.journal == seen { real.go_on(next) }
-}
+pub fn deal_again() { make(:given(:next_deal)) }
 
-pub fn predict(wins: Size) {
-  // A held key mustn't have the rivals think again and again.
-  if not go_on_to.running { make(game.journal.predictions_with(wins)) }
-}
-
-pub fn play(card: Card) { make(:play(you, card)) }
-
-pub fn bribe(pane: Pane) { make(:bribe(pane)) }
-
-pub fn deal_again() { make(:next_deal) }
-
-pub fn end_pause() {
-  if game.journal.automatic_move() is some(move) { make(move) }
-}
+pub fn end_pause() { make(:one_pause) }
 
 pub action hurry() {
   skip if running
 
-  await until not go_on_to.running
-  while detour.current is some(:second_try(attempt)) {
-    move = attempt.journal.automatic_move() else return
-    if not make_in_try(attempt, move) { return }
+  // This is the one press that still makes sense after another move, so it waits its turn.
+  await until not make.running
+  make(:all_pauses)
+}
+
+action make(request: Request) {
+  // Until a move is saved, the page shows the game before it. So a second press, or a held key,
+  // was meant for a game that's about to go.
+  skip if running
+
+  var draft: Draft = match detour.current {
+    some(:look(_, _)) => return
+    some(:second_try(attempt)) => :second_try(attempt)
+    none => :real(real.journal)
   }
 
-  // The real moves are saved together, so that they aren't drawn and heard one by one.
-  var next = copy real.journal
-  while next.automatic_move() is some(move) and next.record(move) {
-    if not is_a_pause(next.replay().deal) { return go_on_to(next) }
+  if not draft.carry_out(request) { return }
+  match draft {
+    :second_try(attempt) => detour.show_try(attempt)
+    :real(next) => await real.save_moves(next)
   }
 }
 
-fn is_a_pause(deal: Deal) -> Bool { not deal.waits_for_you() and deal.stage() != :scored }
+// A copy of the game that's being played. Hurry's moves all go in one, so that they aren't drawn
+// and heard one by one.
+type Draft = real(Journal) | second_try(SecondTry)
+
+// Returns false if no move was made.
+fn Draft.carry_out(edit self, request: Request) -> Bool {
+  claim if result and self is :real(next) {
+    any Journal.record(journal, _) returned true { journal == next }
+  }
+
+  match request {
+    :given(move) => @record(move)
+    :prediction(wins) => @record(@journal().predictions_with(wins))
+    :one_pause => @end_pause()
+    :all_pauses => {
+      while @end_pause() {
+        if not @journal().replay().deal.is_paused() { return true }
+      }
+
+      false
+    }
+  }
+}
+
+// Plays a rival's card or gathers a round. Returns false if the game is waiting for the player.
+fn Draft.end_pause(edit self) -> Bool {
+  @journal().automatic_move() is some(move) and @record(move)
+}
+
+fn Draft.record(edit self, move: Move) -> Bool {
+  match edit self {
+    :real(journal) => journal.record(move)
+    :second_try(attempt) => attempt.record(move)
+  }
+}
+
+fn Draft.journal(self) -> read Journal {
+  match self {
+    :real(journal) => journal
+    :second_try(attempt) => attempt.journal
+  }
+}

@@ -3,7 +3,7 @@ import ./detour
 import ./game
 import ./moves
 
-pub live is_paused = not game.deal.waits_for_you() and game.stage != :scored
+pub live is_paused = game.deal.is_paused()
 
 // Outside a look, the game never stands still unless it's waiting for the player.
 tested claim if @is_paused and not detour.is_looking { move_rivals.running }

@@ -99,6 +99,9 @@ pub fn Deal.waits_for_you(self) -> Bool {
   @stage() == :predicting or @stage() == :playing(you)
 }
 
+// In a pause, the next thing is a rival's card or the gathering of a round.
+pub fn Deal.is_paused(self) -> Bool { not @waits_for_you() and @stage() != :scored }
+
 pub fn Deal.can_bribe(self) -> Bool { @board.schedule.nap is none and @waits_for_you() }
 
 pub fn Deal.bribe(edit self, pane: Pane) -> Bool {

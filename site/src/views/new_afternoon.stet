@@ -17,7 +17,7 @@ pub view NewAfternoon(on.close) {
   action begin() {
     skip if running
 
-    if await real.start_over(@chosen) { on.close() }
+    if await real.save_new_afternoon(@chosen) { on.close() }
   }
 
   <dialog.Dialog aria-label="Choose your rivals" on.close={on.close()}>

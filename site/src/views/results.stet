@@ -57,7 +57,7 @@ pub view FinalResult() {
     </ul>
     <footer>
       <LookBackButton/>
-      <button class="primary" on.click={_ = await real.start_over(real.journal.skill)}>
+      <button class="primary" on.click={_ = await real.save_new_afternoon(real.journal.skill)}>
         "Play another afternoon"
       </button>
     </footer>

@@ -4,6 +4,7 @@ import icons { Icon }
 import extra/data_table
 import ../detour
 import ../game
+import ../moves
 import ../real
 import ../rules/board { Trick }
 import ../rules/seats { Seat }
@@ -36,8 +37,8 @@ pub view ScheduleTable() {
 
 view RoundHeading(row: NumberedRow) {
   // Pressing a round makes no move, starts no afternoon and saves nothing.
-  claim never uses real.go_on
-  claim never uses real.start
+  claim never uses moves.make
+  claim never uses real.write
   claim never uses Storage.set
 
   round = row.number + 1
