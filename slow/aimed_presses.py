@@ -36,8 +36,7 @@ SHOWN = "return [text('.clock'), hand()]"
 
 with start_browser() as browser:
     first, second = Window(browser), Window(browser)
-    last_deal = first.play_plainly()[:96]
-    assert last_deal[-1] == "next_deal"
+    last_deal = first.play_plainly().at("dealt", deal=4)
 
     def begin(slowed):
         second.call("Emulation.setCPUThrottlingRate", rate=1)

@@ -48,21 +48,6 @@ ASK_TO_START = "await press('New afternoon'); await sleep(0)"
 NEXT_DEAL = f"await press('Next deal'); {PREDICT_3}"
 PLAY_ANOTHER = f"await press('Play another afternoon'); {PREDICT_3}"
 
-# Each has the moves so far, how the second window gets ready, what it's held up in, and a way for
-# me to play on in the first.
-WAYS_TO_SAVE = {
-    "a rival's lead": (97, PAUSE_IS_UP, "endPauses()", f"{HURRY}; {PLAY_LAST}"),
-    "a rival's card": (2, PAUSE_IS_UP, "endPauses()", f"{HURRY}; {PLAY_LAST}"),
-    "gathering a round": (5, PAUSE_IS_UP, "endPauses()", f"{HURRY}; {PLAY_LAST}"),
-    "Hurry": (2, "", "button('Hurry').click()", f"{HURRY}; {PLAY_LAST}"),
-    "the predictions": (0, "await press('2')", "button('Predict').click()", PREDICT_3),
-    "a card": (1, "", "playable()[0].click()", PLAY_LAST),
-    "a bribe": (1, BRIBE, "all('.panes button')[0].click()", PLAY_LAST),
-    "the next deal": (26, "", "button('Next deal').click()", NEXT_DEAL),
-    "a new afternoon": (1, ASK_TO_START, "button('Deal the cards').click()", PLAY_LAST),
-    "another afternoon": (137, "", "button('Play another afternoon').click()", PLAY_ANOTHER),
-}
-
 NEW_AFTERNOON = f"{ASK_TO_START}; await press('Deal the cards'); await until(() => !button('Cancel'))"
 
 # A window hears of one write at a time, so the save may have to wait behind others.
@@ -74,10 +59,29 @@ SAVED_MOVES = "return JSON.parse(localStorage.afternoon).moves"
 
 TWO_CARDS = "button('Gold 2, red ink').click(); button('Blue 2, blue ink').click()"
 
-AFTER_TWO_CARDS = """
-const saved = JSON.parse(localStorage.afternoon).moves
-return [saved.length, all(".played svg")[0]?.ariaLabel, hand().length, text(".notice, .refusal")]
+MOVES_CARDS_AND_NOTICES = """
+return [JSON.parse(localStorage.afternoon).moves, hand().length, text(".notice, .refusal")]
 """
+
+
+def ways_to_save(sample):
+    """Each has the moves so far, how the second window gets ready, what it's held up in, and a way
+    for me to play on in the first."""
+    dealt, scored, finished = sample.at("dealt"), sample.at("scored"), sample.at("scored", deal=4)
+    my_lead, odiles_turn = sample.at("your turn", round=1), sample.at("Odile's turn", round=1)
+    gathering, wrens_lead = sample.at("gathering", round=1), sample.at("Wren's turn", round=1, deal=4)
+    return {
+        "a rival's lead": (wrens_lead, PAUSE_IS_UP, "endPauses()", f"{HURRY}; {PLAY_LAST}"),
+        "a rival's card": (odiles_turn, PAUSE_IS_UP, "endPauses()", f"{HURRY}; {PLAY_LAST}"),
+        "gathering a round": (gathering, PAUSE_IS_UP, "endPauses()", f"{HURRY}; {PLAY_LAST}"),
+        "Hurry": (odiles_turn, "", "button('Hurry').click()", f"{HURRY}; {PLAY_LAST}"),
+        "the predictions": (dealt, "await press('2')", "button('Predict').click()", PREDICT_3),
+        "a card": (my_lead, "", "playable()[0].click()", PLAY_LAST),
+        "a bribe": (my_lead, BRIBE, "all('.panes button')[0].click()", PLAY_LAST),
+        "the next deal": (scored, "", "button('Next deal').click()", NEXT_DEAL),
+        "a new afternoon": (my_lead, ASK_TO_START, "button('Deal the cards').click()", PLAY_LAST),
+        "another afternoon": (finished, "", "button('Play another afternoon').click()", PLAY_ANOTHER),
+    }
 
 
 def settles_on(expected, window, script):
@@ -91,15 +95,15 @@ def settles_on(expected, window, script):
 
 with start_browser(HoldingSite) as browser:
     first, second = Window(browser), Window(browser)
-    moves = first.play_plainly()
+    sample = first.play_plainly()
     for window in (first, second):
         window.call("Page.addScriptToEvaluateOnNewDocument", source=CONTROLS)
 
     faults = []
-    for name, (count, get_ready, save, play_on) in WAYS_TO_SAVE.items():
+    for name, (moves, get_ready, save, play_on) in ways_to_save(sample).items():
         for mine, steps in [("move", play_on), ("new afternoon", f"{OTHER_WRITES}; {NEW_AFTERNOON}")]:
             second.leave()
-            first.open(moves[:count])
+            first.open(moves)
             second.open()
             before = first.run(GAME)
             second.run(get_ready)
@@ -118,21 +122,22 @@ with start_browser(HoldingSite) as browser:
 
     # What I press in the busy window itself comes just as the rival's card is about to be saved.
     second.leave()
-    odile = 28
+    odiles_lead = sample.at("Odile's turn", round=1, deal=2)
     for name, get_ready, expected in [
-        ("Hurry", "", moves[:31]),
-        ("Look back at deal 1", "", moves[:odile]),
+        ("Hurry", "", sample.at("your turn", round=1, deal=2)),
+        ("Look back at deal 1", "", odiles_lead),
         ("Deal the cards", ASK_TO_START, []),
     ]:
-        first.open(moves[:odile])
+        first.open(odiles_lead)
         first.run(f"{get_ready}; {PAUSE_IS_UP}; endPauses(); await press('{name}')")
         if not settles_on(expected, first, SAVED_MOVES):
             faults.append(f"A rival's card got ahead of a press on {name}.")
 
     # Both clicks come in one turn of the browser, so the first can't have been saved.
-    first.open(moves[:1])
+    first.open(sample.at("your turn", round=1))
     first.run(TWO_CARDS)
-    if not settles_on([2, "Gold 2, red ink", 4, ""], first, AFTER_TWO_CARDS):
-        faults.append("Of two cards that were pressed at once, it wasn't just the first that was played.")
+    gold_2_is_led = sample.at("Odile's turn", round=1)
+    if not settles_on([gold_2_is_led, 4, ""], first, MOVES_CARDS_AND_NOTICES):
+        faults.append("Two cards were pressed at once, and it wasn't just the first that was played.")
 
 finish(faults)

@@ -85,6 +85,31 @@ class Browser:
         return self.answer(self.send(method, session, **params))
 
 
+class Sample:
+    """A whole afternoon, with names for its points. Rounds and deals count from 1."""
+
+    TURNS = ["your turn", "Odile's turn", "Barnaby's turn", "Wren's turn"]
+
+    def __init__(self, moves):
+        self.points, deal, round = {}, 1, 1
+        for count, move in enumerate(moves + ["next_deal"]):
+            made = moves[:count]
+            if move == "next_deal":
+                self.points["scored", None, deal] = made
+                deal, round = deal + 1, 1
+            elif move == "gather":
+                self.points["gathering", round, deal] = made
+                round += 1
+            elif "predict" in move:
+                self.points["dealt", None, deal] = made
+            else:
+                self.points[self.TURNS[move["play"][0]], round, deal] = made
+
+    def at(self, point, round=None, deal=1):
+        """Returns the moves up to "dealt" or "scored", or to a round's turn or its "gathering"."""
+        return self.points[point, round, deal]
+
+
 class Window:
     def __init__(self, browser):
         self.browser = browser
@@ -123,9 +148,9 @@ class Window:
         self.run("await until(() => text('.clock'))")
 
     def play_plainly(self):
-        """Returns the moves of seed 3, if the player predicts 2 and plays their first card."""
+        """Plays seed 3 to its end. The player predicts 2, and plays their first card."""
         self.open([])
-        return self.run(PLAY_PLAINLY)
+        return Sample(self.run(PLAY_PLAINLY))
 
 
 @contextlib.contextmanager

@@ -80,16 +80,20 @@ THIRD_ROUND = [
 
 LOOK = "await press('Look back at round 3')"
 
-# Each has the moves so far, what to press, and the marks that are then on the page.
+DEALT, SCORED = dict(point="dealt"), dict(point="scored")
+IN_ROUND_3 = dict(point="your turn", round=3)
+IN_DEAL_2 = dict(point="your turn", round=1, deal=2)
+
+# Each has a point of the sample, what to press, and the marks that are then on the page.
 SCENES = [
-    (13, "", THIRD_ROUND),
-    (13, "", [(".player.active", "active"), (".changed", "changed"), (".hand", "your-turn")]),
-    (31, "", [(".off-color", "off-color")]),
-    (0, "await press('2')", [(".numbers [aria-pressed=true]", "pressed")]),
-    (0, "await press('New afternoon')", [(".segmented [aria-pressed=true]", "pressed")]),
-    (13, "await press('Bribe the cat')", [(".leader", "leader")]),
-    (26, "", [(".lit", "lit")]),
-    (26, LOOK, [(".chosen", "chosen"), (".barred", "barred"), (".winner", "winner")]),
+    (IN_ROUND_3, "", THIRD_ROUND),
+    (IN_ROUND_3, "", [(".player.active", "active"), (".changed", "changed"), (".hand", "your-turn")]),
+    (IN_DEAL_2, "", [(".off-color", "off-color")]),
+    (DEALT, "await press('2')", [(".numbers [aria-pressed=true]", "pressed")]),
+    (DEALT, "await press('New afternoon')", [(".segmented [aria-pressed=true]", "pressed")]),
+    (IN_ROUND_3, "await press('Bribe the cat')", [(".leader", "leader")]),
+    (SCORED, "", [(".lit", "lit")]),
+    (SCORED, LOOK, [(".chosen", "chosen"), (".barred", "barred"), (".winner", "winner")]),
 ]
 
 # The first two only color a number that says the same, and the last hides the title on a phone.
@@ -105,12 +109,12 @@ def untested_marks():
 
 with start_browser() as browser:
     window = Window(browser)
-    moves = window.play_plainly()
+    sample = window.play_plainly()
     faults = [f"No scene has the mark .{mark}." for mark in untested_marks()]
     for theme in ("dark", "light"):
         force_colors(window, theme)
-        for count, steps, marks in SCENES:
-            window.open(moves[:count])
+        for point, steps, marks in SCENES:
+            window.open(sample.at(**point))
             window.run(f"{steps}; await sleep(0)")
             for selector, mark in marks:
                 if not can_be_seen(window, selector, mark):

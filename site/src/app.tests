@@ -1,8 +1,8 @@
 import random
 import test_tabs { css, wait }
-import ./driver { after_deals, open_game, open_sample, playable, predict, wait_for_turn }
-import ./journal { Journal }
+import ./driver { open_game, open_sample, playable, predict, wait_for_turn }
 import ./referee
+import ./samples { after_deals }
 
 with test_tabs
 

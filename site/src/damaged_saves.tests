@@ -2,10 +2,11 @@ import json
 import random
 import test_tabs { BrowserTab, css, open_tab, role, wait }
 import ./driver {
-  after_deals, held, labels, open_game, open_save, predict, sample_after, saved_game, status,
+  bribe, held, labels, open_game, open_sample, open_save, play_rounds, predict, saved_game, status,
 }
 import ./journal { Journal }
 import ./rules/afternoon { Move }
+import ./samples { Point, after_deals, played_on, rewound, sample_at }
 
 with test_tabs
 
@@ -36,7 +37,7 @@ test "a save that has lost one of the player's cards goes on from just before it
     == ["Gold 4, gold ink", "Gold 2, green ink", "Gold 5, green ink", "Green 2, blue ink"]
   expect notices(tab) == [partly_lost]
   tab.click("Gold 4, gold ink")
-  expect saved_game(tab).moves.size == 8 and set_aside(tab) == text
+  expect saved_game(tab) == sample_at(:odiles_turn(2)) and set_aside(tab) == text
   tab.reload()
   expect notices(tab) == []
 }
@@ -85,7 +86,7 @@ test "a save with an empty list of moves is sound, and keeps its skill" {
   tab = open_save(`{"seed":3,"skill":"sharp","moves":[]}`)
   predict(tab, 2)
   expect notices(tab) == [] and set_aside(tab) is none
-  expect saved_game(tab) == after_deals(3, 1, skill: :sharp).first(1)
+  expect saved_game(tab) == rewound(after_deals(3, 1, skill: :sharp), :your_turn(1))
 }
 
 test "a save with an unknown part is sound, and its text is kept as replaced" {
@@ -93,7 +94,8 @@ test "a save with an unknown part is sound, and its text is kept as replaced" {
   tab = open_save(text)
   expect notices(tab) == [] and held(tab)[0] == "Gold 2, red ink"
   predict(tab, 2)
-  expect saved_game(tab) == after_deals(3, 1, skill: :sharp).first(1) and set_aside(tab) is none
+  expect saved_game(tab) == rewound(after_deals(3, 1, skill: :sharp), :your_turn(1))
+    and set_aside(tab) is none
   expect tab.stored(:local, "afternoon.replaced") == text
 }
 
@@ -134,8 +136,8 @@ test "any save opens to an unbroken beginning of its moves, with a notice if tha
   set_time_limit(2m)
   mishap = Mishap.all[each(0..Mishap.all.size)]
   var rng = random.new(Int(mishap))
-  whole = driver.played_on(Journal { seed: 5, skill: :drowsy, moves: [:bribe(:amber)] }, 3)
-  tab = driver.open_sample()
+  whole = played_on(Journal { seed: 5, skill: :drowsy, moves: [:bribe(:amber)] }, 3)
+  tab = open_sample()
   for _ in 0..8 {
     save = after_mishap(whole, mishap, edit rng)
     played = as_far_as_played(save)
@@ -166,35 +168,35 @@ test "each new loss has a notice, though the last was dismissed, and the latest 
   tab = open_save("not a game")
   for count in 1..=4 {
     tab.click("Dismiss")
-    text = with_refused(sample_after(0), count)
+    text = with_refused(sample_at(:dealt), count)
     tab.store(:local, "afternoon", text)
     expect notices(tab) == [partly_lost]
     if count > 1 {
       predict(tab, 2)
-      expect set_aside(tab) == text and saved_game(tab) == sample_after(1)
+      expect set_aside(tab) == text and saved_game(tab) == sample_at(:your_turn(1))
     }
   }
 }
 
 test "a tab that missed the damage tells of it at the next move, and doesn't lose the text" {
   // The first of these opens to the very game that the tab shows.
-  text = with_refused(sample_after(each(0, 1)), 1)
-  tab = open_game(sample_after(0))
+  text = with_refused(sample_at(each(Point.dealt, Point.your_turn(1))), 1)
+  tab = open_game(sample_at(:dealt))
   tab.store(:local, "afternoon", text, is_heard: false)
   predict(tab, 2)
   expect notices(tab) == [partly_lost] and tab.stored(:local, "afternoon") == text
 }
 
 test "a tab whose save becomes unreadable loses nothing, and saves its game again" {
-  tab = open_game(sample_after(1))
+  tab = open_game(sample_at(:your_turn(1)))
   tab.store(:local, "afternoon", "not a game", is_heard: each(true, false))
   tab.click("Gold 2, red ink")
-  expect saved_game(tab) == sample_after(2) and set_aside(tab) == "not a game"
+  expect saved_game(tab) == sample_at(:odiles_turn(1)) and set_aside(tab) == "not a game"
   expect notices(tab) == []
 }
 
 test "a save that's cut short anywhere has a notice, and is set aside" {
-  whole = json.encode(sample_after(7))
+  whole = json.encode(sample_at(:your_turn(2)))
   text = whole.first_bytes(each(0, 1, whole.size / 2, whole.size - 1))
   tab = open_save(text)
   predict(tab, 2)
@@ -207,19 +209,19 @@ test "two tabs that mend one save both say so, and set aside only the damaged te
   second = open_tab("/")
   wait(1m)
   expect notices(first) == [partly_lost] and notices(second) == [partly_lost]
-  expect set_aside(first) == text and saved_game(first) == sample_after(7)
+  expect set_aside(first) == text and saved_game(first) == sample_at(:your_turn(2))
 }
 
 test "with no room to set a damaged save aside, it stays where it is, and the game goes on" {
   text = save_without(2)
   tab = open_save(text)
   tab.set_storage_full(true)
-  driver.play_rounds(tab, 1)
+  play_rounds(tab, 1)
   expect status(tab) == "You must follow blue. Barnaby’s 5 is winning."
   expect tab.stored(:local, "afternoon") == text
   tab.set_storage_full(false)
   tab.click("Blue 2, blue ink")
-  expect set_aside(tab) == text and saved_game(tab) == sample_after(14)
+  expect set_aside(tab) == text and saved_game(tab) == sample_at(:odiles_turn(3))
 }
 
 test "a damaged save that's too large to copy isn't saved over, though the game would fit" {
@@ -229,7 +231,7 @@ test "a damaged save that's too large to copy isn't saved over, though the game 
 
   // Asking about layout moves the test to Chromium, whose storage holds about 5 MB.
   expect not tab.overflows_horizontally(css("html"))
-  driver.bribe(tab, "green")
+  bribe(tab, "green")
   expect not tab.is_visible("Bribe the cat")
   expect tab.has_text(role(:alert), "Your changes couldn't be saved on this device.")
   expect tab.stored(:local, "afternoon") == text and set_aside(tab) is none

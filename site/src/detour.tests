@@ -2,10 +2,10 @@
 import json
 import test_tabs { BrowserTab, css, open_tab, role, wait }
 import ./driver {
-  after_deals, bribed_sample, labels, open_game, sample_after, saved_game, second_deal,
-  wait_for_turn, held, play_rounds, playable, press_round, status,
+  held, labels, open_game, play_rounds, playable, press_round, saved_game, status, wait_for_turn,
 }
 import ./journal { Journal }
+import ./samples { after_deals, bribed_sample, sample_at, second_deal }
 
 with test_tabs
 
@@ -36,7 +36,7 @@ test "the real afternoon waits, and resumes on going back or on a reload" {
   wait_for_turn(tab)
   expect labels(tab, ".played li", inner: "svg")[0].ends_with(" 5, green ink")
   expect tab.count(css(".played .seat-1 .led")) == 1
-  expect saved_game(tab) == after_deals(3, 2).first(31)
+  expect saved_game(tab) == sample_at(:your_turn(1), deal: 2)
 }
 
 test "going back shows the newest game, even one that this tab didn't hear of" {
@@ -51,7 +51,7 @@ test "going back shows the newest game, even one that this tab didn't hear of" {
 
 test "another tab plays on during a try, and neither disturbs the other" {
   set_time_limit(2m)
-  first = open_game(after_deals(3, 2).first(31))
+  first = open_game(sample_at(:your_turn(1), deal: 2))
   second = open_tab("/")
   driver.try_again(first, 1, round: 1)
 
@@ -84,14 +84,14 @@ test "a try's pause doesn't end in a move of the real afternoon" {
   wait(1300ms)
   expect saved_game(tab) == second_deal()
   wait(200ms)
-  expect saved_game(tab) == after_deals(3, 2).first(29)
+  expect saved_game(tab) == sample_at(:barnabys_turn(1), deal: 2)
 }
 
 test "a try's offer doesn't become a real one, even if the save goes back to that very turn" {
   tab = open_game(second_deal())
   driver.try_again(tab, 1, round: 2)
   tab.click("Bribe the cat")
-  tab.store(:local, "afternoon", json.encode(sample_after(7)))
+  tab.store(:local, "afternoon", json.encode(sample_at(:your_turn(2))))
   expect not is_on_detour(tab) and not tab.is_visible("Keep my sardine")
 }
 
@@ -109,7 +109,7 @@ test "a detour closes for good once its deal isn't a scored deal of the save" {
     some(json.encode(Journal { seed: 4 })),
     some(json.encode(after_deals(4, 2))),
     some(json.encode(Journal { seed: 3 })),
-    some(json.encode(sample_after(25))),
+    some(json.encode(sample_at(:gathering(5)))),
     some(json.encode(bribed_sample())),
     some(damaged_at(20)),
     none,
@@ -132,7 +132,7 @@ test "damage that spares the deal leaves a detour open, and isn't saved over mea
 
 test "a tab that has fallen behind doesn't open a deal that's being played again" {
   tab = open_game(after_deals(3, 1))
-  tab.store(:local, "afternoon", json.encode(sample_after(7)), is_heard: false)
+  tab.store(:local, "afternoon", json.encode(sample_at(:your_turn(2))), is_heard: false)
   tab.click("Look back")
   expect not is_on_detour(tab) and tab.is_visible("1:12 pm · Deal 1 of 4")
 }
@@ -142,7 +142,7 @@ test "in a tab that has fallen behind, a round only opens if it's the one that w
     (after_deals(3, 2), true),
     (after_deals(4, 1), false),
     (bribed_sample(), false),
-    (sample_after(19), false),
+    (sample_at(:odiles_turn(4)), false),
   )
   tab = open_game(after_deals(3, 1))
   if each(false, true) { driver.try_again(tab, 1, round: 3) }
@@ -176,7 +176,7 @@ test "New afternoon warns of the real game, and ends the detour" {
 
 test "a deal that couldn't be saved can be looked at, and is still there afterward" {
   set_time_limit(2m)
-  moves = sample_after(25).moves
+  moves = sample_at(:gathering(5)).moves
   tab = open_game(Journal {
     seed: 3,
     moves: if each(false, true) { moves + [:next_deal] } else { moves },

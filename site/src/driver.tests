@@ -2,7 +2,6 @@
 import json
 import test_tabs { BrowserTab, becomes_true, css, open_blank_tab }
 import ./journal { Journal }
-import ./rivals/strategy { Skill }
 
 pub fn open_game(journal: Journal) -> BrowserTab { open_save(json.encode(journal)) }
 
@@ -17,16 +16,7 @@ pub fn saved_game(tab: BrowserTab) -> Journal {
   json.decode<Journal>(tab.stored(:local, "afternoon") else panic("nothing has been saved"))
 }
 
-// The player leads the first deal from red2, gold4, green2, green5 and blue2, and sits under
-// emerald, amber, ruby, sapphire and emerald. If they predict 2, the rivals predict 0, 2 and 2. If
-// they then play the first card that they may, these are the inks and ranks of each round.
-//
-//     You     Odile  Barnaby  Wren    Led by   Won by
-//     red2    red1   green4   gold5   You      Wren
-//     gold4   gold1  red4     gold3   Wren     Barnaby
-//     blue2   blue1  blue5    green3  Barnaby  Barnaby
-//     green2  blue3  green1   red5    Barnaby  Wren
-//     green5  blue4  red3     gold2   Wren     Wren
+// samples.tests has the cards of this game.
 pub fn open_sample() -> BrowserTab { open_game(Journal { seed: 3 }) }
 
 pub fn predict(tab: BrowserTab, wins: Int) {
@@ -86,40 +76,3 @@ pub fn table_rows(tab: BrowserTab, table: Str) -> List<Text> {
     tab.texts(css("{table} tbody tr:nth-of-type({at + 1}) td:nth-of-type(-n+5)")).join(" ")
   })
 }
-
-pub fn after_deals(seed: u32, count: Int, skill: Skill = :attentive) -> Journal {
-  played_on(Journal { seed, skill }, count)
-}
-
-// Plays on without the page, as the player does in the sample, until so many deals are scored.
-pub fn played_on(take journal: Journal, count: Int, predicted: Size = 2) -> Journal {
-  while journal.replay().results().size < count {
-    deal = journal.replay().deal
-    move = journal.automatic_move() else match deal.stage() {
-      :predicting => journal.predictions_with(predicted)
-      :playing(seat) => :play(seat, deal.choices(seat)[0])
-      else => :next_deal
-    }
-
-    expect journal.record(move)
-  }
-
-  journal
-}
-
-// Returns the sample game, so many moves into its first deal.
-pub fn sample_after(move_count: Size) -> Journal {
-  Journal { seed: 3, moves: after_deals(3, 1).moves[..move_count] }
-}
-
-// Returns the sample's first deal, with a bribe for Sapphire at the player's turn in round 2.
-pub fn bribed_sample() -> Journal {
-  played_on(Journal { seed: 3, moves: sample_after(7).moves + [:bribe(:sapphire)] }, 1)
-}
-
-// Returns the sample just after the predictions of its second deal, when Odile is to lead.
-pub fn second_deal() -> Journal { after_deals(3, 2).first(28) }
-
-// Returns the player's first turn in a last deal. Wren has led blue 7, and they hold these inks and
-// ranks under Ruby: red2, red6, red7, green1, green4, blue4, blue7 and blue8.
-pub fn eight_cards() -> Journal { Journal { seed: 41, moves: after_deals(41, 4).moves[..98] } }

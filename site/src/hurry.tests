@@ -1,9 +1,7 @@
 import json
 import test_tabs { css, open_tab, wait }
-import ./driver {
-  after_deals, open_game, open_sample, playable, predict, sample_after, saved_game, status,
-}
-import ./journal { Journal }
+import ./driver { open_game, open_sample, playable, predict, saved_game, status }
+import ./samples { Point, after_deals, rewound, sample_at }
 
 with test_tabs
 
@@ -15,18 +13,19 @@ test "Hurry brings the next turn at once, and isn't offered then" {
   tab.click("Hurry")
   expect tab.texts(css(".schedule .now")) == ["2"] and tab.count(css(".your-turn")) == 1
   expect tab.name_of(css(".played .seat-3:has(.led) svg")) == "Red 3, gold ink"
-  expect saved_game(tab) == sample_after(7) and not tab.is_visible("Hurry")
+  expect saved_game(tab) == sample_at(:your_turn(2)) and not tab.is_visible("Hurry")
   wait(1m)
-  expect saved_game(tab) == sample_after(7)
+  expect saved_game(tab) == sample_at(:your_turn(2))
 }
 
 test "from every pause of a deal, Hurry makes just the moves that waiting does" {
   set_time_limit(2m)
   tab = open_sample()
   whole = after_deals(3, 1)
-  stops = [0, 1, 7, 13, 18, 22, 26]
+  your_turns = [1, 2, 3, 4, 5].map(round => Point.your_turn(round))
+  stops = ([Point.dealt] + your_turns + [Point.scored]).map(it => rewound(whole, it).moves.size)
   for count in 0..=whole.moves.size {
-    tab.store(:local, "afternoon", json.encode(Journal { ..whole, moves: whole.moves[..count] }))
+    tab.store(:local, "afternoon", json.encode(whole.first(count)))
     expect tab.is_visible("Hurry") == not stops.has(count)
     if not stops.has(count) { tab.click("Hurry") }
     stop = stops.first_where(it => it >= count) else panic("the deal's end is a stop")
@@ -37,14 +36,15 @@ test "from every pause of a deal, Hurry makes just the moves that waiting does" 
 }
 
 test "a tab that has fallen behind catches up, and doesn't hurry a game that it hasn't shown" {
-  tab = open_game(sample_after(2))
-  tab.store(:local, "afternoon", json.encode(sample_after(8)), is_heard: false)
+  tab = open_game(sample_at(:odiles_turn(1)))
+  tab.store(:local, "afternoon", json.encode(sample_at(:odiles_turn(2))), is_heard: false)
   tab.click("Hurry")
-  expect saved_game(tab) == sample_after(8) and status(tab) == "Red was led. Odile is thinking…"
+  expect saved_game(tab) == sample_at(:odiles_turn(2))
+    and status(tab) == "Red was led. Odile is thinking…"
 }
 
 test "one tab hurries while another waits, and they play one game" {
-  first = open_game(sample_after(1))
+  first = open_game(sample_at(:your_turn(1)))
   second = open_tab("/")
   for _ in 0..5 {
     first.click(playable(first)[0])
@@ -57,14 +57,14 @@ test "one tab hurries while another waits, and they play one game" {
 }
 
 test "Hurry works when nothing can be saved" {
-  tab = open_game(sample_after(2))
+  tab = open_game(sample_at(:odiles_turn(1)))
   tab.set_storage_full(true)
   tab.click("Hurry")
   expect tab.texts(css(".schedule .now")) == ["2"] and tab.count(css(".your-turn")) == 1
 }
 
 test "after Hurry by keyboard, the cards are the next stop" {
-  tab = open_game(sample_after(2))
+  tab = open_game(sample_at(:odiles_turn(1)))
   tab.press_in("Hurry", "enter")
   tab.press("tab")
   expect tab.is_focused("Gold 4, gold ink")

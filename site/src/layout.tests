@@ -1,9 +1,13 @@
 import json
 import test_tabs { BoundingBox, BrowserTab, becomes_true, css }
-import ./driver { after_deals, open_game, open_sample, played_on, sample_after }
+import ./driver {
+  held, labels, look_back, open_game, open_sample, play_rounds, playable, press_round, saved_game,
+  status, try_again, wait_for_turn,
+}
 import ./journal { Journal }
 import ./rules/glass { Pane }
 import ./rules/seats { all_seats }
+import ./samples { after_deals, eight_cards, played_on, rewound, sample_at, with_moves }
 
 with test_tabs
 
@@ -21,7 +25,7 @@ test "on a small phone, the final standings and the table of inks are whole" {
 }
 
 test "with eight cards on a phone, each has its ink in readable type, and its own marks" {
-  tab = open_game(driver.eight_cards())
+  tab = open_game(eight_cards())
   tab.set_reduced_motion(true)
   tab.resize(each(320, 360, 430), 640)
   expect tab.texts(css(".ink-tag")) == [
@@ -42,24 +46,21 @@ fn scenes() -> List<Journal> {
   var games: List<Journal> = [after_deals(3, 4)]
   for opening in bribed + [Journal { seed: 3 }] {
     scored = played_on(opening, 1)
-    (predicting, leading, gathering) = (0, 1, 5)
-    for ahead in [predicting, leading, gathering] {
-      games.push(Journal { ..opening, moves: scored.moves[..opening.moves.size + ahead] })
-    }
-
-    games.push(scored)
+    games += [opening, rewound(scored, :your_turn(1)), rewound(scored, :gathering(1)), scored]
   }
 
-  going_up = Journal { seed: 3, moves: sample_after(13).moves + [:bribe(:sapphire)] }
+  going_up = with_moves(sample_at(:your_turn(3)), [:bribe(:sapphire)])
   games + [going_up] + crowded_scenes()
 }
 
-// Every seat is over its prediction, which gives the longest tallies.
+// In this last deal every seat goes over its prediction, which gives the longest tallies.
+fn crowded_deal() -> Journal {
+  played_on(with_moves(after_deals(8, 3), [:next_deal, :predict([0, 0, 0, 0])]), 4)
+}
+
 fn crowded_scenes() -> List<Journal> {
-  opening = after_deals(8, 3).moves + [:next_deal, :predict([0, 0, 0, 0])]
-  moves = played_on(Journal { seed: 8, moves: opening }, 4).moves
-  (your_turn, gathering) = (118, 121)
-  [your_turn, gathering, moves.size].map(count => Journal { seed: 8, moves: moves[..count] })
+  scored = crowded_deal()
+  [rewound(scored, :your_turn(5), deal: 4), rewound(scored, :gathering(5), deal: 4), scored]
 }
 
 fn shown(tab: BrowserTab, parts: [Text]) -> List<Text> {
@@ -124,11 +125,11 @@ test "the cat's offer shows every card and its five buttons, with no scrolling" 
   set_time_limit(2m)
 
   // Wren opens the deal of eight, so the player holds at most seven when three have been played.
-  three_played = Journal { seed: 8, moves: crowded_scenes()[0].moves[..105] }
-  (game, cards) = each((driver.eight_cards(), 8 + 1), (three_played, 7 + 3))
+  three_played = rewound(crowded_deal(), :your_turn(2), deal: 4)
+  (game, cards) = each((eight_cards(), 8 + 1), (three_played, 7 + 3))
   tab = open_game(game)
   tab.set_reduced_motion(true)
-  on_page = printed(driver.labels(tab, ".played li", inner: "svg") + driver.held(tab))
+  on_page = printed(labels(tab, ".played li", inner: "svg") + held(tab))
   tab.click("Bribe the cat")
   for (width, height) in [(360, 640), (420, 640), (768, 1024), (1000, 640), (1920, 1080)] {
     tab.resize(width, height)
@@ -146,8 +147,8 @@ test "the cat's offer shows every card and its five buttons, with no scrolling" 
 
 test "from a laptop's window up, the whole schedule can be read beside the cat's offer" {
   set_time_limit(2m)
-  before_predicting = Journal { seed: 3, moves: after_deals(3, 3).moves + [:next_deal] }
-  (game, cards) = each((before_predicting, 8), (driver.eight_cards(), 8 + 1))
+  before_predicting = sample_at(:dealt, deal: 4)
+  (game, cards) = each((before_predicting, 8), (eight_cards(), 8 + 1))
   tab = open_game(game)
   tab.set_reduced_motion(true)
   tab.click("Bribe the cat")
@@ -169,11 +170,11 @@ test "a step of a look back has its 32 cards and its buttons in view, however it
   (width, height) = each((360, 640), (430, 640), (640, 640), (800, 1100), (1000, 640), (1366, 768))
 
   // The bribe adds a line to the first round's words.
-  bribed = after_deals(3, 4).first(98).moves + [:bribe(:ruby)]
-  tab = open_game(played_on(Journal { seed: 3, moves: bribed }, 4))
+  bribed = with_moves(sample_at(:your_turn(1), deal: 4), [:bribe(:ruby)])
+  tab = open_game(played_on(bribed, 4))
   tab.set_reduced_motion(true)
   tab.resize(width, height)
-  driver.look_back(tab, 4, round: 1)
+  look_back(tab, 4, round: 1)
   window = BoundingBox { x: 0.0, y: 0.0, width: F64(width), height: F64(height) }
   expect tab.count(css(".open-hand li")) == 32 and tab.is_visible("You bribed the cat for Ruby.")
   boxes = tab.bounding_boxes(css(".open-hand li, .mark, .caption, .step, .legend, main button"))
@@ -193,7 +194,7 @@ test "on a phone, a round that's pressed far down the page comes into view with 
   for (round, card) in [(7, "Gold 8, green ink"), (2, "Red 8, red ink"), (2, "Red 8, red ink")] {
     tab.scroll_by(css("html"), 0.0, 2000.0)
     expect tab.bounding_box(css(".room, .step")).y < 0.0
-    driver.press_round(tab, round)
+    press_round(tab, round)
     expect tab.is_visible("Looking back at deal 4") and tab.is_visible("Round {round} of 8")
     expect tab.texts(css(".winner h3, .winner .chosen .mark"))
       == [if round == 7 { "You" } else { "Wren" }, "Led, won"]
@@ -233,7 +234,7 @@ test "a try's warning stays in view, when the page is scrolled and when the cat'
   tab = open_game(after_deals(3, 4))
   tab.set_reduced_motion(true)
   tab.resize(width, height)
-  driver.try_again(tab, 4, round: 1)
+  try_again(tab, 4, round: 1)
   warning = css(".detour-bar p")
   tab.click("Show their cards")
   expect not tab.overflows_horizontally(css("html, .ink-tag, .detour-bar"))
@@ -248,11 +249,11 @@ test "a try's cards fit a phone, and its result is whole on a small one" {
   tab = open_game(after_deals(3, 4))
   tab.set_reduced_motion(true)
   tab.resize(360, 640)
-  driver.try_again(tab, 4, round: 1)
+  try_again(tab, 4, round: 1)
   expect tab.bounding_boxes(css(".hand li")).all(card => card.y + card.height <= 640.0)
   tab.resize(320, 568)
-  driver.try_again(tab, 4, round: 8)
-  driver.play_rounds(tab, 1)
+  try_again(tab, 4, round: 8)
+  play_rounds(tab, 1)
   expect tab.is_visible("Second try: −6. At the table: −6.")
     and cut_off(tab) + collisions(tab) == []
 }
@@ -264,10 +265,10 @@ test "on a phone, the four hands of a try can be read at once, and played from" 
   tab = open_game(after_deals(3, 4))
   tab.set_reduced_motion(true)
   tab.resize(width, height)
-  driver.try_again(tab, 4, round: 1)
+  try_again(tab, 4, round: 1)
   tab.scroll_by(css("html"), 0.0, scrolled)
   tab.click("Show their cards")
-  expect driver.status(tab) == "You must follow blue. Wren’s 7 is winning."
+  expect status(tab) == "You must follow blue. Wren’s 7 is winning."
   expect tab.count(css(".hand li")) == 8 and tab.count(css(".their-cards li")) == 23
   boxes = tab.bounding_boxes(css(".detour-bar, .rival h2, .their-cards li, .prompt, .hand li"))
   room = tab.bounding_box(css(".room"))
@@ -299,9 +300,9 @@ test "on a laptop, the four hands of a try can be read at once, and from 1280 by
   tab = open_game(after_deals(3, 4))
   tab.set_reduced_motion(true)
   tab.resize(width, height)
-  driver.try_again(tab, 4, round: 1)
+  try_again(tab, 4, round: 1)
   tab.click("Show their cards")
-  expect driver.status(tab) == "You must follow blue. Wren’s 7 is winning."
+  expect status(tab) == "You must follow blue. Wren’s 7 is winning."
   expect tab.is_visible("Second try: this doesn't count")
   expect tab.count(css(".hand li .forecast")) == 8 and tab.count(css(".their-cards li")) == 23
   expect out_of_view(tab, try_parts, width, height) == []
@@ -326,7 +327,7 @@ test "the four hands of a try fit any window from 360 by 640 up" {
   set_time_limit(2m)
   tab = open_game(after_deals(3, 4))
   tab.set_reduced_motion(true)
-  driver.try_again(tab, 4, round: 1)
+  try_again(tab, 4, round: 1)
   tab.click("Show their cards")
 
   // A layout is tightest on either side of a size at which it changes.
@@ -347,7 +348,7 @@ test "turning the rivals' cards over brings all four hands into view, from anywh
   tab = open_game(after_deals(3, 4))
   tab.set_reduced_motion(true)
   tab.resize(width, height)
-  driver.try_again(tab, 4, round: 1)
+  try_again(tab, 4, round: 1)
   tab.scroll_by(css("html"), 0.0, 2000.0)
   tab.click("Show their cards")
   expect out_of_view(tab, try_parts, width, height) == []
@@ -359,7 +360,7 @@ test "at 1280 by 720, nothing in the room is covered in a try with the rivals' c
   tab = open_game(after_deals(3, 4))
   tab.set_reduced_motion(true)
   tab.resize(1280, 720)
-  driver.try_again(tab, deal, round: round)
+  try_again(tab, deal, round: round)
   tab.click("Show their cards")
   expect_clear_room(tab)
   if round == 0 {
@@ -370,10 +371,10 @@ test "at 1280 by 720, nothing in the room is covered in a try with the rivals' c
 
   // Every seat has a card on the table before each round is gathered.
   for _ in 0..2 {
-    tab.click(driver.playable(tab)[0])
+    tab.click(playable(tab)[0])
     expect becomes_true(10s, () => tab.count(css(".played li")) == 4)
     expect_clear_room(tab)
-    driver.wait_for_turn(tab)
+    wait_for_turn(tab)
     expect_clear_room(tab)
   }
 
@@ -395,7 +396,7 @@ test "a double tap on the way back makes no real move, however far a try has bee
   next_deal = tab.bounding_box(css(".result .primary"))
   shows_cards = each(false, true)
   for above in [20.0, 0.0, -20.0, -40.0, -60.0] {
-    driver.try_again(tab, 1)
+    try_again(tab, 1)
     if shows_cards { tab.click("Show their cards") }
     tab.scroll_by(css("html"), 0.0, next_deal.y - above)
     tab.point_at("Back to the afternoon", 10.0, 10.0)
@@ -404,7 +405,7 @@ test "a double tap on the way back makes no real move, however far a try has bee
       tab.pointer_up()
     }
 
-    expect driver.saved_game(tab) == game and tab.is_visible("Next deal")
+    expect saved_game(tab) == game and tab.is_visible("Next deal")
   }
 }
 

@@ -1,14 +1,15 @@
 import json
 import test_tabs { BrowserTab, css, open_tab, role, wait }
-import ./driver { eight_cards, held, labels, open_game, playable, sample_after }
+import ./driver { bribe, held, labels, open_game, playable, wait_for_turn }
 import ./journal { Journal }
+import ./samples { eight_cards, sample_at }
 
 with test_tabs
 
 const must_follow_blue = "That card is gold in this light, and you must follow blue."
 
 // It's the player's turn in round 3 of the sample. They hold gold 2, gold 5 and blue 2.
-fn open_third_round() -> BrowserTab { open_game(sample_after(13)) }
+fn open_third_round() -> BrowserTab { open_game(sample_at(:your_turn(3))) }
 
 // Returns each notice of a refused card, wherever on the page it is.
 fn refusals(tab: BrowserTab) -> List<Text> {
@@ -47,7 +48,7 @@ test "all through a deal, the one notice is of the last card pressed and the col
   tab = open_game(eight_cards())
   var refused = 0
   for _ in 0..8 {
-    driver.wait_for_turn(tab)
+    wait_for_turn(tab)
     expect refusals(tab) == []
     for card in held(tab).filter(label => tab.is_disabled(label)) {
       tab.press_in(card, "enter")
@@ -73,7 +74,7 @@ test "the notice of a refused card goes as soon as the game changes, however it 
   expect refusals(tab) == [must_follow_blue]
   match Change.all[each(0..Change.all.size)] {
     :card => tab.click("Blue 2, blue ink")
-    :bribe => driver.bribe(tab, "red")
+    :bribe => bribe(tab, "red")
     :new_afternoon => {
       tab.click("New afternoon")
       tab.click("Deal the cards")
@@ -102,7 +103,7 @@ fn in_the_way(tab: BrowserTab, notices: [Str]) -> List<Text> {
 test "with every notice up at once, none covers a card or a button" {
   set_time_limit(2m)
   (width, height) = each((360, 640), (320, 568), (640, 360), (800, 1100), (1280, 680))
-  for game in [sample_after(13), eight_cards()] {
+  for game in [sample_at(:your_turn(3)), eight_cards()] {
     tab = open_game(Journal { ..game, moves: game.moves + [:gather] })
     tab.set_reduced_motion(true)
     tab.resize(width, height)
@@ -135,7 +136,7 @@ test "with every notice up at once, none covers a card or a button" {
 }
 
 test "a rival's move that can't be saved is told of inside an open dialog, above its buttons" {
-  tab = open_game(sample_after(2))
+  tab = open_game(sample_at(:odiles_turn(1)))
   tab.set_reduced_motion(true)
   tab.resize(360, 640)
   tab.set_storage_full(true)

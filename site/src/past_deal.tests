@@ -1,19 +1,20 @@
 import random
-import ./driver { after_deals, played_on, sample_after }
 import ./rules/afternoon { Move }
 import ./rules/glass { tint }
 import ./rules/seats { all_seats, you }
+import ./samples { after_deals, played_on, sample_at, second_deal, with_moves }
 
 fn found(real: Journal, number: Size) -> PastDeal {
   PastDeal.find(real, number) else panic("that deal hasn't been scored")
 }
 
 test "a deal can be looked at from the move that scores it, and not before" {
-  expect PastDeal.find(sample_after(0), 0) is none and PastDeal.find(sample_after(25), 0) is none
+  expect PastDeal.find(sample_at(:dealt), 0) is none
+    and PastDeal.find(sample_at(:gathering(5)), 0) is none
   whole = after_deals(3, 2)
-  for count in [26, 28, whole.moves.size - 1] {
-    expect found(whole.first(count), 0).journal == sample_after(26)
-    expect PastDeal.find(whole.first(count), 1) is none
+  for game in [sample_at(:scored), second_deal(), sample_at(:gathering(6), deal: 2)] {
+    expect found(game, 0).journal == sample_at(:scored)
+    expect PastDeal.find(game, 1) is none
   }
 
   expect found(whole, 1).journal == whole and found(whole, 1).last_step() == 6
@@ -28,11 +29,10 @@ test "a bribe before the predictions shades the first round, and not the hands a
 
 test "a bribe that makes the cat wait belongs to the round in which it was paid" {
   // Wren has played under Sapphire in round 3, which then drifts to the player.
-  past =
-    found(played_on(Journal { seed: 3, moves: sample_after(13).moves + [:bribe(:sapphire)] }, 1), 0)
+  past = found(played_on(with_moves(sample_at(:your_turn(3)), [:bribe(:sapphire)]), 1), 0)
   expect past.bribe_at(3) == :sapphire and past.bribe_at(4) is none
   expect past.holding(3, 3).light == :through(:sapphire) and past.holding(4, you).light == :shade
-  expect past.start_of(3) == sample_after(13)
+  expect past.start_of(3) == sample_at(:your_turn(3))
 }
 
 // What an onlooker wrote down about one step, while it was being played.

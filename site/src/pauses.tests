@@ -1,8 +1,9 @@
 // Outside a look, the game never stands still unless it's waiting for the player.
 import json
 import test_tabs { becomes_true, role, wait }
-import ./driver { after_deals, open_sample, predict, saved_game, status, wait_for_turn }
+import ./driver { open_sample, predict, saved_game, status, wait_for_turn }
 import ./journal { Journal }
+import ./samples { Point, after_deals, rewound }
 
 with test_tabs
 
@@ -61,7 +62,7 @@ fn save_after(surprise: Surprise, whole: Journal, count: Size) -> Text {
     :same_game => " {json.encode(shown)}"
     :move_ahead => json.encode(whole.first(count + 1))
     :move_behind => json.encode(whole.first(count - 1))
-    :other_game => json.encode(after_deals(4, 1).first(2))
+    :other_game => json.encode(rewound(after_deals(4, 1), :odiles_turn(1)))
   }
 }
 
@@ -72,7 +73,8 @@ test "whatever a tab finds in the save during a pause, the game goes on to the p
   tab = open_sample()
 
   // These are the pauses before a rival's card, before a round is gathered, and before a lead.
-  for count in [3, 5, 6] {
+  for point in [Point.barnabys_turn(1), Point.gathering(1), Point.wrens_turn(2)] {
+    count = rewound(whole, point).moves.size
     for (is_hurried, is_full) in [(false, false), (true, false), (false, true)] {
       var shown = whole.first(count)
       if surprise == :mended { shown.moves.push(:next_deal) }

@@ -1,15 +1,16 @@
 import json
 import test_tabs { BrowserTab, open_blank_tab, open_tab, wait }
 import ./driver {
-  after_deals, held, open_game, open_sample, play_rounds, sample_after, saved_game, status,
-  table_rows, wait_for_turn,
+  bribe, held, open_game, open_sample, play_rounds, predict, saved_game, status, table_rows,
+  wait_for_turn,
 }
+import ./samples { after_deals, sample_at }
 
 with test_tabs
 
 test "a reload in the middle of a round carries on" {
   tab = open_sample()
-  driver.predict(tab, 2)
+  predict(tab, 2)
   tab.click("Gold 2, red ink")
   wait(1s)
   tab.reload()
@@ -21,7 +22,7 @@ test "a reload in the middle of a round carries on" {
 test "two tabs that both move the rivals play one game" {
   first = open_sample()
   second = open_tab("/")
-  driver.predict(first, 2)
+  predict(first, 2)
   play_rounds(second, 1)
   play_rounds(first, 1)
   expect status(second) == "You must follow blue. Barnaby’s 5 is winning."
@@ -31,7 +32,7 @@ test "two tabs that both move the rivals play one game" {
 test "the game goes on when nothing can be saved" {
   tab = open_sample()
   tab.set_storage_full(true)
-  driver.predict(tab, 2)
+  predict(tab, 2)
   play_rounds(tab, 2)
   expect status(tab) == "You must follow blue. Barnaby’s 5 is winning."
 }
@@ -39,7 +40,7 @@ test "the game goes on when nothing can be saved" {
 test "a tab whose save has failed keeps its own game until a reload, and spares another tab's" {
   set_time_limit(2m)
   first = open_sample()
-  driver.predict(first, 2)
+  predict(first, 2)
   first.set_storage_full(true)
   first.click("Gold 2, red ink")
   wait_for_turn(first)
@@ -65,7 +66,7 @@ test "a first visitor can play when nothing can be saved" {
   tab = open_blank_tab()
   tab.set_storage_full(true)
   tab.visit("/")
-  driver.predict(tab, 2)
+  predict(tab, 2)
   play_rounds(tab, 2)
   expect held(tab).size == 3
 }
@@ -74,7 +75,7 @@ test "a save that can't be read gives a new game" {
   tab = open_blank_tab()
   tab.store(:local, "afternoon", "not a game")
   tab.visit("/")
-  driver.predict(tab, 0)
+  predict(tab, 0)
   play_rounds(tab, 1)
   expect held(tab).size == 4
 }
@@ -82,7 +83,7 @@ test "a save that can't be read gives a new game" {
 test "a tab that missed a new game doesn't predict for a hand that it hasn't shown" {
   tab = open_sample()
   tab.store(:local, "afternoon", json.encode(Journal { seed: 2 }), is_heard: false)
-  driver.predict(tab, 2)
+  predict(tab, 2)
   expect status(tab) == "You will lead. All four inks are dealt, from 1 to 5."
   expect held(tab)[0] == "Red 2, red ink"
 }
@@ -100,9 +101,9 @@ type WayToSave = predict | bribe | play | rival | next_deal | play_another | sta
 // Returns a game in which the page can save that way.
 fn ready_for(way: WayToSave) -> Journal {
   match way {
-    :predict | :bribe | :start_over => sample_after(0)
-    :play => sample_after(1)
-    :rival => sample_after(2)
+    :predict | :bribe | :start_over => sample_at(:dealt)
+    :play => sample_at(:your_turn(1))
+    :rival => sample_at(:odiles_turn(1))
     :next_deal => after_deals(3, 1)
     :play_another => after_deals(3, 4)
   }
@@ -110,8 +111,8 @@ fn ready_for(way: WayToSave) -> Journal {
 
 fn save_by(tab: BrowserTab, way: WayToSave) {
   match way {
-    :predict => driver.predict(tab, 2)
-    :bribe => driver.bribe(tab, "red")
+    :predict => predict(tab, 2)
+    :bribe => bribe(tab, "red")
     :play => tab.click("Gold 2, red ink")
     :rival => wait(1s)
     :next_deal => tab.click("Next deal")
@@ -168,7 +169,7 @@ test "whatever game the page deals by itself is the saved one, and has new cards
   tab = open_tab("/")
   for _ in 0..each(0, 1, 2) {
     was = held(tab)
-    driver.predict(tab, 2)
+    predict(tab, 2)
     tab.store(:local, "afternoon", none)
     expect held(tab) != was
   }

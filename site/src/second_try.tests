@@ -1,9 +1,10 @@
 import json
 import test_tabs { BrowserTab, becomes_true, css, role, wait }
 import ./driver {
-  after_deals, bribe, bribed_sample, held, labels, open_game, play_rounds, playable, predict,
-  sample_after, second_deal, table_rows, try_again,
+  bribe, held, labels, open_game, play_rounds, playable, predict, press_round, saved_game, status,
+  table_rows, try_again,
 }
+import ./samples { after_deals, bribed_sample, sample_at, second_deal }
 
 with test_tabs
 
@@ -78,7 +79,7 @@ test "the hint and the cat are there in a try, as they were at the table" {
   hurry_through(tab, 4)
   expect tab.texts(css(".result li")) == ["You −7", "Odile +5", "Barnaby −4", "Wren −2"]
   expect headline(tab) == "Second try: −7. At the table: −4."
-  expect driver.saved_game(tab) == second_deal()
+  expect saved_game(tab) == second_deal()
 }
 
 test "repeating the player's moves repeats the rivals', in a deal that isn't the latest" {
@@ -98,7 +99,7 @@ test "the earlier of two equal cards wins, in a look and in a try of that round"
   set_time_limit(2m)
   tab = open_game(after_deals(3, 3))
   text = tab.stored(:local, "afternoon")
-  driver.press_round(tab, 6)
+  press_round(tab, 6)
   expect tab.texts(css(".step p")) == ["Wren led. Wren wins with the earlier blue 6."]
   expect tab.name_of(css(".look .seat-3 .chosen svg")) == "Blue 6, green ink"
   expect tab.name_of(css(".look .seat-0 .chosen svg")) == "Blue 6, blue ink"
@@ -106,7 +107,7 @@ test "the earlier of two equal cards wins, in a look and in a try of that round"
   tab.click("Try again from here")
   tab.click("Blue 6, blue ink")
   expect becomes_true(5s, () => tab.count(css(".played li")) == 4)
-  expect driver.status(tab) == "Wren wins with the earlier blue 6."
+  expect status(tab) == "Wren wins with the earlier blue 6."
   expect tab.name_of(css(".played .best.seat-3 svg")) == "Blue 6, green ink"
   expect tab.stored(:local, "afternoon") == text
 }
@@ -130,12 +131,12 @@ test "Hurry reaches the same turn in a try, and saves nothing" {
   tab.click("Hurry")
   expect labels(tab, ".played li", inner: "svg") == ["Red 3, gold ink"] and held(tab).size == 4
   expect tab.count(css(".your-turn")) == 1 and not tab.is_visible("Hurry")
-  expect driver.saved_game(tab) == second_deal()
+  expect saved_game(tab) == second_deal()
 }
 
 test "a try refuses the next deal, which the rules would allow" {
   past = PastDeal.find(second_deal(), 0) else panic("the first deal has been scored")
   var attempt = SecondTry(past, 5)
   for move in past.journal.moves[attempt.journal.moves.size..] { expect attempt.record(move) }
-  expect not attempt.record(:next_deal) and attempt.journal == sample_after(26)
+  expect not attempt.record(:next_deal) and attempt.journal == sample_at(:scored)
 }

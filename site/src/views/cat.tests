@@ -1,8 +1,8 @@
 import test_tabs { css, open_tab }
 import ../driver {
-  after_deals, bribe, held, open_game, open_sample, play_rounds, playable, predict, sample_after,
-  status, table_rows,
+  bribe, held, open_game, open_sample, play_rounds, playable, predict, status, table_rows,
 }
+import ../samples { eight_cards, sample_at }
 
 with test_tabs
 
@@ -50,7 +50,7 @@ test "the offer says what each pane would do, and the cat waits if a card lies u
 }
 
 test "a cat who waits names his pane, and his shade is in the schedule" {
-  tab = open_game(sample_after(13))
+  tab = open_game(sample_at(:your_turn(3)))
   bribe(tab, "green")
   expect tab.is_visible("Going up to Emerald next round")
   expect table_rows(tab, ".schedule")[2..] == [
@@ -102,7 +102,7 @@ test "the sleeping cat drifts with its pane" {
 }
 
 test "the offer shows the cards, and its shade can get the player out of following" {
-  tab = open_game(Journal { seed: 41, moves: after_deals(41, 4).moves[..108] })
+  tab = open_game(eight_cards(round: 3))
   tab.resize(360, 640)
   tab.click("Bribe the cat")
   expect tab.texts(css(".round-cards li")) == ["Wren led Gold 4 gold ink"]

@@ -1,8 +1,6 @@
 import test_tabs { BrowserTab, css, role }
-import ../driver {
-  after_deals, bribed_sample, labels, look_back, open_game, play_rounds, press_round, sample_after,
-  second_deal, table_rows, try_again,
-}
+import ../driver { labels, look_back, open_game, play_rounds, press_round, table_rows, try_again }
+import ../samples { after_deals, bribed_sample, sample_at, second_deal }
 
 with test_tabs
 
@@ -108,7 +106,7 @@ fn offered(tab: BrowserTab) -> List<Int> {
 }
 
 test "just the scored deals have Look back in their rows" {
-  (game, deals) = each((sample_after(25), 0), (second_deal(), 1), (after_deals(3, 4), 4))
+  (game, deals) = each((sample_at(:gathering(5)), 0), (second_deal(), 1), (after_deals(3, 4), 4))
   tab = open_game(game)
   expect offered(tab) == [1, 2, 3, 4][..deals]
   for deal in offered(tab) {

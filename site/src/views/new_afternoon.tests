@@ -1,7 +1,8 @@
 import json
 import test_tabs { css }
-import ../driver { after_deals, open_game, play_rounds, predict, saved_game }
+import ../driver { open_game, play_rounds, predict, saved_game }
 import ../journal { Journal }
+import ../samples { after_deals }
 
 with test_tabs
 

@@ -1,7 +1,8 @@
 import test_tabs { css }
-import ../driver { after_deals, open_game, played_on }
+import ../driver { open_game }
 import ../journal { Journal }
 import ../rules/seats { you }
+import ../samples { after_deals, played_on }
 
 with test_tabs
 

@@ -1,8 +1,9 @@
 import test_tabs { css }
 import ../driver {
-  after_deals, held, open_game, open_sample, play_rounds, predict, saved_game, status, table_rows,
+  held, open_game, open_sample, play_rounds, predict, saved_game, status, table_rows,
 }
 import ../rivals/strategy { Skill }
+import ../samples { after_deals }
 
 with test_tabs
 

@@ -1,9 +1,10 @@
 import json
 import test_tabs { BrowserTab, becomes_true, css, wait }
 import ../driver {
-  after_deals, look_back, open_game, open_sample, play_rounds, predict, press_round, sample_after,
-  second_deal, table_rows,
+  look_back, open_game, open_sample, play_rounds, playable, predict, press_round, saved_game,
+  table_rows,
 }
+import ../samples { after_deals, sample_at, second_deal }
 
 with test_tabs
 
@@ -51,7 +52,7 @@ fn pressable(tab: BrowserTab) -> List<Int> {
 }
 
 test "no round can be pressed until its deal is scored, since the rivals still hold cards" {
-  (game, finished) = each((sample_after(25), 4), (after_deals(3, 2).first(41), 2))
+  (game, finished) = each((sample_at(:gathering(5)), 4), (sample_at(:odiles_turn(3), deal: 2), 2))
   tab = open_game(game)
   expect tab.count(css(".schedule .won")) == finished and pressable(tab) == []
   tab.store(:local, "afternoon", json.encode(after_deals(3, 2)))
@@ -69,7 +70,7 @@ test "every round can be pressed in a look, and just the finished ones in a try"
   expect pressable(tab) == [1, 2, 3, 4, 5] and tab.texts(css(".schedule .now")) == ["3"]
   tab.click("Try again from here")
   expect pressable(tab) == [1, 2]
-  tab.click(driver.playable(tab)[0])
+  tab.click(playable(tab)[0])
   expect becomes_true(5s, () => tab.count(css(".played li")) == 4)
   expect pressable(tab) == [1, 2]
   wait(2s)
@@ -78,5 +79,5 @@ test "every round can be pressed in a look, and just the finished ones in a try"
   // The try's rivals are still pausing, and mustn't bring it back.
   press_round(tab, 2)
   wait(1m)
-  expect tab.is_visible("Round 2 of 5") and driver.saved_game(tab) == second_deal()
+  expect tab.is_visible("Round 2 of 5") and saved_game(tab) == second_deal()
 }

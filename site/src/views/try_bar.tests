@@ -1,7 +1,6 @@
 import test_tabs { BrowserTab, css }
-import ../driver {
-  after_deals, bribe, labels, open_game, playable, predict, second_deal, table_rows, try_again,
-}
+import ../driver { bribe, labels, open_game, playable, predict, table_rows, try_again }
+import ../samples { after_deals, second_deal }
 
 with test_tabs
 
