@@ -2,33 +2,26 @@ import json
 import random
 import test_tabs { BrowserTab, css, open_tab, role, wait }
 import ./driver {
-  bribe, held, labels, open_game, open_sample, open_save, play_rounds, predict, saved_game, status,
+  bribe, held, labels, open_game, open_sample, open_save, play_rounds, predict, status,
 }
 import ./journal { Journal }
-import ./rules/afternoon { Move }
 import ./samples { Point, after_deals, played_on, rewound, sample_at }
+import ./saves {
+  damaged_save, has_only_the_save, never_allowed, not_saved, partly_lost, saved_game, saved_text,
+  set_aside, store_game, store_text, wholly_lost,
+}
 
 with test_tabs
 
-const partly_lost =
-  "Part of your saved afternoon was damaged, so it goes on from the last good move."
-
-const wholly_lost = "Your saved afternoon couldn't be read, so this is a new one."
-
 fn notices(tab: BrowserTab) -> List<Text> { tab.texts(role(:alert)) }
 
-fn set_aside(tab: BrowserTab) -> Text? { tab.stored(:local, "afternoon.unread") }
-
-// Returns the save of the sample's first three deals, less one move.
-fn save_without(position: Size) -> Text {
-  var journal = after_deals(3, 3)
-  expect journal.moves.size == 95
-  _ = journal.moves.remove(position)
-  json.encode(journal)
+// Returns the save of the sample's first three deals, less the card that was played at that turn.
+fn without_card_at(turn: Point) -> Text {
+  damaged_save(sample_at(turn), wrong: [], whole: after_deals(3, 3))
 }
 
 test "a save that has lost one of the player's cards goes on from just before it" {
-  text = save_without(7)
+  text = without_card_at(:your_turn(2))
   tab = open_save(text)
   expect tab.texts(css(".schedule .now")) == ["2"] and tab.is_visible("1:12 pm · Deal 1 of 4")
   expect labels(tab, ".played li", inner: "svg") == ["Red 3, gold ink"]
@@ -43,7 +36,7 @@ test "a save that has lost one of the player's cards goes on from just before it
 }
 
 test "a rival's move sets a damaged save aside, and the notice stays until it's dismissed" {
-  text = save_without(2)
+  text = without_card_at(:odiles_turn(1))
   tab = open_save(text)
   expect labels(tab, ".played li", inner: "svg") == ["Gold 2, red ink"]
   wait(1s)
@@ -59,7 +52,7 @@ test "the page says when a save can't be read" {
   tab = open_save("not a game")
   wait(1m)
   expect notices(tab) == [wholly_lost] and tab.is_visible("1:00 pm · Deal 1 of 4")
-  expect tab.stored(:local, "afternoon") == "not a game"
+  expect saved_text(tab) == "not a game"
   predict(tab, 2)
   expect set_aside(tab) == "not a game" and notices(tab) == [wholly_lost]
 }
@@ -77,7 +70,7 @@ test "a save can't be read without its skill, its moves or its last move, and is
   tab = open_save(text)
   wait(1m)
   expect notices(tab) == [wholly_lost] and tab.is_visible("1:00 pm · Deal 1 of 4")
-  expect tab.stored(:local, "afternoon") == text and set_aside(tab) is none
+  expect saved_text(tab) == text and set_aside(tab) is none
   predict(tab, 2)
   expect set_aside(tab) == text
 }
@@ -105,7 +98,7 @@ test "a first visit or a sound save has no notice, and sets nothing aside" {
   if not is_first_visit { tab.press_in("Next deal", "enter") }
   predict(tab, 2)
   wait(1m)
-  expect notices(tab) == [] and tab.stored_keys(:local) == ["afternoon"]
+  expect notices(tab) == [] and has_only_the_save(tab)
 }
 
 type Mishap = lost | doubled | swapped | replaced
@@ -141,13 +134,13 @@ test "any save opens to an unbroken beginning of its moves, with a notice if tha
   for _ in 0..8 {
     save = after_mishap(whole, mishap, edit rng)
     played = as_far_as_played(save)
-    tab.store(:local, "afternoon", json.encode(played))
+    store_game(tab, played)
     expected = tab.texts(css(".clock, .plaque, .played li, .hand, td"))
     expect notices(tab) == []
 
     // The page may find the save as it opens, or hear of it while it shows another game.
-    tab.store(:local, "afternoon", json.encode(Journal { seed: 3 }))
-    tab.store(:local, "afternoon", json.encode(save))
+    store_game(tab, Journal { seed: 3 })
+    store_game(tab, save)
     if rng.chance(0.5) { tab.reload() }
     expect tab.texts(css(".clock, .plaque, .played li, .hand, td")) == expected
     if save != played {
@@ -159,17 +152,12 @@ test "any save opens to an unbroken beginning of its moves, with a notice if tha
   }
 }
 
-// Returns a save that opens to this game, and has so many refused moves after it.
-fn with_refused(journal: Journal, count: Size) -> Text {
-  json.encode(Journal { ..journal, moves: journal.moves + List.filled(count, Move.predict([])) })
-}
-
 test "each new loss has a notice, though the last was dismissed, and the latest is set aside" {
   tab = open_save("not a game")
   for count in 1..=4 {
     tab.click("Dismiss")
-    text = with_refused(sample_at(:dealt), count)
-    tab.store(:local, "afternoon", text)
+    text = damaged_save(sample_at(:dealt), wrong: List.filled(count, never_allowed))
+    store_text(tab, text)
     expect notices(tab) == [partly_lost]
     if count > 1 {
       predict(tab, 2)
@@ -180,16 +168,16 @@ test "each new loss has a notice, though the last was dismissed, and the latest 
 
 test "a tab that missed the damage tells of it at the next move, and doesn't lose the text" {
   // The first of these opens to the very game that the tab shows.
-  text = with_refused(sample_at(each(Point.dealt, Point.your_turn(1))), 1)
+  text = damaged_save(sample_at(each(Point.dealt, Point.your_turn(1))))
   tab = open_game(sample_at(:dealt))
-  tab.store(:local, "afternoon", text, is_heard: false)
+  store_text(tab, text, is_heard: false)
   predict(tab, 2)
-  expect notices(tab) == [partly_lost] and tab.stored(:local, "afternoon") == text
+  expect notices(tab) == [partly_lost] and saved_text(tab) == text
 }
 
 test "a tab whose save becomes unreadable loses nothing, and saves its game again" {
   tab = open_game(sample_at(:your_turn(1)))
-  tab.store(:local, "afternoon", "not a game", is_heard: each(true, false))
+  store_text(tab, "not a game", is_heard: each(true, false))
   tab.click("Gold 2, red ink")
   expect saved_game(tab) == sample_at(:odiles_turn(1)) and set_aside(tab) == "not a game"
   expect notices(tab) == []
@@ -204,7 +192,7 @@ test "a save that's cut short anywhere has a notice, and is set aside" {
 }
 
 test "two tabs that mend one save both say so, and set aside only the damaged text" {
-  text = save_without(2)
+  text = without_card_at(:odiles_turn(1))
   first = open_save(text)
   second = open_tab("/")
   wait(1m)
@@ -213,12 +201,12 @@ test "two tabs that mend one save both say so, and set aside only the damaged te
 }
 
 test "with no room to set a damaged save aside, it stays where it is, and the game goes on" {
-  text = save_without(2)
+  text = without_card_at(:odiles_turn(1))
   tab = open_save(text)
   tab.set_storage_full(true)
   play_rounds(tab, 1)
   expect status(tab) == "You must follow blue. Barnaby’s 5 is winning."
-  expect tab.stored(:local, "afternoon") == text
+  expect saved_text(tab) == text
   tab.set_storage_full(false)
   tab.click("Blue 2, blue ink")
   expect set_aside(tab) == text and saved_game(tab) == sample_at(:odiles_turn(3))
@@ -226,13 +214,13 @@ test "with no room to set a damaged save aside, it stays where it is, and the ga
 
 test "a damaged save that's too large to copy isn't saved over, though the game would fit" {
   set_time_limit(2m)
-  text = each(save_without(7), "not a game") + " ".repeat(3_000_000)
+  text = each(without_card_at(:your_turn(2)), "not a game") + " ".repeat(3_000_000)
   tab = open_save(text)
 
   // Asking about layout moves the test to Chromium, whose storage holds about 5 MB.
   expect not tab.overflows_horizontally(css("html"))
   bribe(tab, "green")
   expect not tab.is_visible("Bribe the cat")
-  expect tab.has_text(role(:alert), "Your changes couldn't be saved on this device.")
-  expect tab.stored(:local, "afternoon") == text and set_aside(tab) is none
+  expect tab.has_text(role(:alert), not_saved)
+  expect saved_text(tab) == text and set_aside(tab) is none
 }

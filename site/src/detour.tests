@@ -2,10 +2,11 @@
 import json
 import test_tabs { BrowserTab, css, open_tab, role, wait }
 import ./driver {
-  held, labels, open_game, play_rounds, playable, press_round, saved_game, status, wait_for_turn,
+  held, labels, open_game, open_save, play_rounds, playable, press_round, status, wait_for_turn,
 }
 import ./journal { Journal }
 import ./samples { after_deals, bribed_sample, sample_at, second_deal }
+import ./saves { damaged_save, has_only_the_save, saved_game, saved_text, store_game, store_text }
 
 with test_tabs
 
@@ -30,7 +31,7 @@ test "the real afternoon waits, and resumes on going back or on a reload" {
   tab = open_game(second_deal())
   make_detour(tab)
   wait(1m)
-  expect saved_game(tab) == second_deal() and tab.stored_keys(:local) == ["afternoon"]
+  expect saved_game(tab) == second_deal() and has_only_the_save(tab)
   if each(true, false) { tab.click("Back to the afternoon") } else { tab.reload() }
   expect not is_on_detour(tab)
   wait_for_turn(tab)
@@ -43,7 +44,7 @@ test "going back shows the newest game, even one that this tab didn't hear of" {
   tab = open_game(second_deal())
   make_detour(tab)
   seen = tab.texts(css("main"))
-  tab.store(:local, "afternoon", json.encode(after_deals(3, 3)), is_heard: each(true, false))
+  store_game(tab, after_deals(3, 3), is_heard: each(true, false))
   expect tab.texts(css("main")) == seen
   tab.click("Back to the afternoon")
   expect tab.is_visible("4:00 pm · Deal 3 of 4") and tab.is_visible("Next deal")
@@ -91,14 +92,8 @@ test "a try's offer doesn't become a real one, even if the save goes back to tha
   tab = open_game(second_deal())
   driver.try_again(tab, 1, round: 2)
   tab.click("Bribe the cat")
-  tab.store(:local, "afternoon", json.encode(sample_at(:your_turn(2))))
+  store_game(tab, sample_at(:your_turn(2)))
   expect not is_on_detour(tab) and not tab.is_visible("Keep my sardine")
-}
-
-fn damaged_at(count: Size) -> Text {
-  var journal = second_deal()
-  journal.moves[count] = :predict([])
-  json.encode(journal)
 }
 
 test "a detour closes for good once its deal isn't a scored deal of the save" {
@@ -111,28 +106,29 @@ test "a detour closes for good once its deal isn't a scored deal of the save" {
     some(json.encode(Journal { seed: 3 })),
     some(json.encode(sample_at(:gathering(5)))),
     some(json.encode(bribed_sample())),
-    some(damaged_at(20)),
+    some(damaged_save(sample_at(:gathering(4)), whole: second_deal())),
     none,
   )
-  tab.store(:local, "afternoon", save)
+  store_text(tab, save)
   expect not is_on_detour(tab) and tab.count(css(".room")) == 1
-  tab.store(:local, "afternoon", json.encode(second_deal()))
+  store_game(tab, second_deal())
   expect not is_on_detour(tab)
 }
 
 test "damage that spares the deal leaves a detour open, and isn't saved over meanwhile" {
   tab = open_game(second_deal())
   make_detour(tab)
-  (text, notices) = each((damaged_at(26), 1), (Text("not a game"), 0))
-  tab.store(:local, "afternoon", text)
+  (text, notices) =
+    each((damaged_save(sample_at(:scored), whole: second_deal()), 1), (Text("not a game"), 0))
+  store_text(tab, text)
   wait(1m)
   expect shows_rivals_cards(tab) and tab.count(role(:alert)) == notices
-  expect tab.stored(:local, "afternoon") == text
+  expect saved_text(tab) == text
 }
 
 test "a tab that has fallen behind doesn't open a deal that's being played again" {
   tab = open_game(after_deals(3, 1))
-  tab.store(:local, "afternoon", json.encode(sample_at(:your_turn(2))), is_heard: false)
+  store_game(tab, sample_at(:your_turn(2)), is_heard: false)
   tab.click("Look back")
   expect not is_on_detour(tab) and tab.is_visible("1:12 pm · Deal 1 of 4")
 }
@@ -146,19 +142,19 @@ test "in a tab that has fallen behind, a round only opens if it's the one that w
   )
   tab = open_game(after_deals(3, 1))
   if each(false, true) { driver.try_again(tab, 1, round: 3) }
-  tab.store(:local, "afternoon", json.encode(newer), is_heard: false)
+  store_game(tab, newer, is_heard: false)
   press_round(tab, 2)
   expect is_on_detour(tab) == is_same_deal and tab.is_visible("Round 2 of 5") == is_same_deal
-  expect tab.stored(:local, "afternoon") == json.encode(newer)
+  expect saved_text(tab) == json.encode(newer)
 }
 
 test "pressing a round doesn't save over a damaged text" {
-  text = each(damaged_at(26), Text("not a game"))
+  text = each(damaged_save(sample_at(:scored), whole: second_deal()), Text("not a game"))
   tab = open_game(after_deals(3, 1))
-  tab.store(:local, "afternoon", text, is_heard: each(true, false))
+  store_text(tab, text, is_heard: each(true, false))
   press_round(tab, 2)
   wait(1m)
-  expect tab.is_visible("Round 2 of 5") and tab.stored(:local, "afternoon") == text
+  expect tab.is_visible("Round 2 of 5") and saved_text(tab) == text
 }
 
 test "New afternoon warns of the real game, and ends the detour" {
@@ -176,12 +172,8 @@ test "New afternoon warns of the real game, and ends the detour" {
 
 test "a deal that couldn't be saved can be looked at, and is still there afterward" {
   set_time_limit(2m)
-  moves = sample_at(:gathering(5)).moves
-  tab = open_game(Journal {
-    seed: 3,
-    moves: if each(false, true) { moves + [:next_deal] } else { moves },
-  })
-
+  game = sample_at(:gathering(5))
+  tab = open_save(each(json.encode(game), damaged_save(game, wrong: [:next_deal])))
   tab.set_storage_full(true)
   tab.click("Hurry")
   make_detour(tab)

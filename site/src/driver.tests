@@ -2,18 +2,15 @@
 import json
 import test_tabs { BrowserTab, becomes_true, css, open_blank_tab }
 import ./journal { Journal }
+import ./saves { store_text }
 
 pub fn open_game(journal: Journal) -> BrowserTab { open_save(json.encode(journal)) }
 
 pub fn open_save(text: Str) -> BrowserTab {
   tab = open_blank_tab()
-  tab.store(:local, "afternoon", text)
+  store_text(tab, text)
   tab.visit("/")
   tab
-}
-
-pub fn saved_game(tab: BrowserTab) -> Journal {
-  json.decode<Journal>(tab.stored(:local, "afternoon") else panic("nothing has been saved"))
 }
 
 // samples.tests has the cards of this game.
@@ -75,4 +72,17 @@ pub fn table_rows(tab: BrowserTab, table: Str) -> List<Text> {
   List.filled_by(tab.count(css("{table} tbody tr")), at => {
     tab.texts(css("{table} tbody tr:nth-of-type({at + 1}) td:nth-of-type(-n+5)")).join(" ")
   })
+}
+
+// These select parts of the schedule. Rounds count from 1, and seats from 0.
+pub fn schedule_row(round: Int) -> Text { ".schedule tbody tr:nth-of-type({round})" }
+
+// The first column has the round's number.
+pub fn schedule_cell(round: Int, seat: Int) -> Text {
+  "{schedule_row(round)} td:nth-of-type({seat + 2})"
+}
+
+// Returns the label of a card in a finished round, with its marks.
+pub fn past_card(tab: BrowserTab, round: Int, seat: Int) -> Text {
+  tab.name_of(css("{schedule_cell(round, seat)} .past"))
 }

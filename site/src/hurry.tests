@@ -1,7 +1,7 @@
-import json
 import test_tabs { css, open_tab, wait }
-import ./driver { open_game, open_sample, playable, predict, saved_game, status }
+import ./driver { open_game, open_sample, playable, predict, status }
 import ./samples { Point, after_deals, rewound, sample_at }
+import ./saves { saved_game, store_game }
 
 with test_tabs
 
@@ -25,7 +25,7 @@ test "from every pause of a deal, Hurry makes just the moves that waiting does" 
   your_turns = [1, 2, 3, 4, 5].map(round => Point.your_turn(round))
   stops = ([Point.dealt] + your_turns + [Point.scored]).map(it => rewound(whole, it).moves.size)
   for count in 0..=whole.moves.size {
-    tab.store(:local, "afternoon", json.encode(whole.first(count)))
+    store_game(tab, whole.first(count))
     expect tab.is_visible("Hurry") == not stops.has(count)
     if not stops.has(count) { tab.click("Hurry") }
     stop = stops.first_where(it => it >= count) else panic("the deal's end is a stop")
@@ -37,7 +37,7 @@ test "from every pause of a deal, Hurry makes just the moves that waiting does" 
 
 test "a tab that has fallen behind catches up, and doesn't hurry a game that it hasn't shown" {
   tab = open_game(sample_at(:odiles_turn(1)))
-  tab.store(:local, "afternoon", json.encode(sample_at(:odiles_turn(2))), is_heard: false)
+  store_game(tab, sample_at(:odiles_turn(2)), is_heard: false)
   tab.click("Hurry")
   expect saved_game(tab) == sample_at(:odiles_turn(2))
     and status(tab) == "Red was led. Odile is thinking…"

@@ -1,13 +1,13 @@
-import json
 import test_tabs { BoundingBox, BrowserTab, becomes_true, css }
 import ./driver {
-  held, labels, look_back, open_game, open_sample, play_rounds, playable, press_round, saved_game,
+  held, labels, look_back, open_game, open_sample, play_rounds, playable, press_round, schedule_row,
   status, try_again, wait_for_turn,
 }
 import ./journal { Journal }
 import ./rules/glass { Pane }
 import ./rules/seats { all_seats }
 import ./samples { after_deals, eight_cards, played_on, rewound, sample_at, with_moves }
+import ./saves { saved_game, store_game }
 
 with test_tabs
 
@@ -109,7 +109,7 @@ test "nothing that has to be read is covered or cut off, on a phone, a tablet or
   tab.set_reduced_motion(true)
   tab.resize(width, height)
   for game in scenes() {
-    tab.store(:local, "afternoon", json.encode(game))
+    store_game(tab, game)
     if tab.is_visible("Hint") { tab.press_in("Hint", "enter") }
     if tab.is_visible("Predict") { tab.click(css(".numbers button", text: "3")) }
     expect not tab.is_visible("Dismiss")
@@ -214,7 +214,7 @@ test "a double click anywhere in a row of the schedule opens that row's round" {
   tab.resize(width, height)
   for (round, across, down) in [(1, 0.5, 0.1), (8, 0.98, 0.9), (4, 0.02, 0.9), (5, 0.7, 0.1)] {
     tab.scroll_by(css("html"), 0.0, 2000.0)
-    row = css(".schedule tbody tr:nth-of-type({round})")
+    row = css(schedule_row(round))
     box = tab.bounding_box(row)
     expect box.height >= 24.0
     tab.point_at(row, across * box.width, down * box.height)

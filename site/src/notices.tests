@@ -1,8 +1,7 @@
-import json
 import test_tabs { BrowserTab, css, open_tab, role, wait }
-import ./driver { bribe, held, labels, open_game, playable, wait_for_turn }
-import ./journal { Journal }
+import ./driver { bribe, held, labels, open_game, open_save, playable, wait_for_turn }
 import ./samples { eight_cards, sample_at }
+import ./saves { damaged_save, not_saved, partly_lost, store_text }
 
 with test_tabs
 
@@ -80,8 +79,7 @@ test "the notice of a refused card goes as soon as the game changes, however it 
       tab.click("Deal the cards")
     }
     :other_tab => open_tab("/").click("Blue 2, blue ink")
-    :damaged_save =>
-      tab.store(:local, "afternoon", json.encode(Journal { seed: 3, moves: [:gather] }))
+    :damaged_save => store_text(tab, damaged_save(sample_at(:dealt), wrong: [:gather]))
   }
 
   expect refusals(tab) == []
@@ -104,7 +102,7 @@ test "with every notice up at once, none covers a card or a button" {
   set_time_limit(2m)
   (width, height) = each((360, 640), (320, 568), (640, 360), (800, 1100), (1280, 680))
   for game in [sample_at(:your_turn(3)), eight_cards()] {
-    tab = open_game(Journal { ..game, moves: game.moves + [:gather] })
+    tab = open_save(damaged_save(game, wrong: [:gather]))
     tab.set_reduced_motion(true)
     tab.resize(width, height)
     tab.set_storage_full(true)
@@ -113,12 +111,7 @@ test "with every notice up at once, none covers a card or a button" {
       held(tab).first_where(card => color_of(card) == "gold") else panic("both hold gold"),
       "enter",
     )
-    notices = [
-      must_follow_blue,
-      "Part of your saved afternoon was damaged, so it goes on from the last good move.",
-      "Your changes couldn't be saved on this device.",
-      "Dismiss",
-    ]
+    notices = [must_follow_blue, partly_lost, not_saved, "Dismiss"]
     expect in_the_way(tab, notices) == []
 
     // Pointing at a corner fails the test if anything is in front of it.

@@ -1,9 +1,10 @@
 // Outside a look, the game never stands still unless it's waiting for the player.
 import json
 import test_tabs { becomes_true, role, wait }
-import ./driver { open_sample, predict, saved_game, status, wait_for_turn }
+import ./driver { open_sample, predict, status, wait_for_turn }
 import ./journal { Journal }
 import ./samples { Point, after_deals, rewound }
+import ./saves { damaged_save, partly_lost, saved_game, set_aside, store_text }
 
 with test_tabs
 
@@ -31,17 +32,15 @@ test "the rivals play on after a tab finds a refused move that it hadn't heard o
   tab = open_sample()
   predict(tab, 2)
   tab.click("Gold 2, red ink")
-  var damaged = saved_game(tab)
-  damaged.moves.push(copy damaged.moves[1])
-  text = json.encode(damaged)
-  tab.store(:local, "afternoon", text, is_heard: false)
+  game = saved_game(tab)
+  text = damaged_save(game, wrong: [game.moves.last() else panic("a card has been led")])
+  store_text(tab, text, is_heard: false)
   expect becomes_true(
     20s,
     () => status(tab) == "You have no red in this light, so throw away any card.",
   )
-  expect tab.texts(role(:alert))
-    == ["Part of your saved afternoon was damaged, so it goes on from the last good move."]
-  expect tab.stored(:local, "afternoon.unread") == text
+  expect tab.texts(role(:alert)) == [partly_lost]
+  expect set_aside(tab) == text
 }
 
 type Surprise =
@@ -53,10 +52,14 @@ type Surprise =
   | move_behind
   | other_game
 
+fn save_before(surprise: Surprise, shown: Journal) -> Text {
+  if surprise == :mended { damaged_save(shown, wrong: [:next_deal]) } else { json.encode(shown) }
+}
+
 fn save_after(surprise: Surprise, whole: Journal, count: Size) -> Text {
   shown = whole.first(count)
   match surprise {
-    :refused_move => json.encode(Journal { ..shown, moves: shown.moves + [:next_deal, :gather] })
+    :refused_move => damaged_save(shown, wrong: [:next_deal, :gather])
     :mended => json.encode(shown)
     :unreadable => "not a game"
     :same_game => " {json.encode(shown)}"
@@ -76,11 +79,9 @@ test "whatever a tab finds in the save during a pause, the game goes on to the p
   for point in [Point.barnabys_turn(1), Point.gathering(1), Point.wrens_turn(2)] {
     count = rewound(whole, point).moves.size
     for (is_hurried, is_full) in [(false, false), (true, false), (false, true)] {
-      var shown = whole.first(count)
-      if surprise == :mended { shown.moves.push(:next_deal) }
-      tab.store(:local, "afternoon", json.encode(shown))
+      store_text(tab, save_before(surprise, whole.first(count)))
       tab.reload()
-      tab.store(:local, "afternoon", save_after(surprise, whole, count), is_heard: false)
+      store_text(tab, save_after(surprise, whole, count), is_heard: false)
       tab.set_storage_full(is_full)
       if is_hurried { tab.click("Hurry") }
       wait_for_turn(tab)

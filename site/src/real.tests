@@ -1,10 +1,11 @@
-import json
 import test_tabs { BrowserTab, open_blank_tab, open_tab, wait }
 import ./driver {
-  bribe, held, open_game, open_sample, play_rounds, predict, saved_game, status, table_rows,
-  wait_for_turn,
+  bribe, held, open_game, open_sample, play_rounds, predict, status, table_rows, wait_for_turn,
 }
 import ./samples { after_deals, sample_at }
+import ./saves {
+  damaged_save, not_saved, saved_game, saved_text, set_aside, store_game, store_text,
+}
 
 with test_tabs
 
@@ -44,7 +45,7 @@ test "a tab whose save has failed keeps its own game until a reload, and spares 
   first.set_storage_full(true)
   first.click("Gold 2, red ink")
   wait_for_turn(first)
-  expect first.is_visible("Your changes couldn't be saved on this device.")
+  expect first.is_visible(not_saved)
 
   first.set_storage_full(false)
   second = open_tab("/")
@@ -73,7 +74,7 @@ test "a first visitor can play when nothing can be saved" {
 
 test "a save that can't be read gives a new game" {
   tab = open_blank_tab()
-  tab.store(:local, "afternoon", "not a game")
+  store_text(tab, "not a game")
   tab.visit("/")
   predict(tab, 0)
   play_rounds(tab, 1)
@@ -82,7 +83,7 @@ test "a save that can't be read gives a new game" {
 
 test "a tab that missed a new game doesn't predict for a hand that it hasn't shown" {
   tab = open_sample()
-  tab.store(:local, "afternoon", json.encode(Journal { seed: 2 }), is_heard: false)
+  store_game(tab, Journal { seed: 2 }, is_heard: false)
   predict(tab, 2)
   expect status(tab) == "You will lead. All four inks are dealt, from 1 to 5."
   expect held(tab)[0] == "Red 2, red ink"
@@ -91,7 +92,7 @@ test "a tab that missed a new game doesn't predict for a hand that it hasn't sho
 test "a tab that still shows a finished afternoon doesn't erase the next one" {
   tab = open_game(after_deals(3, 4))
   next = after_deals(5, 2)
-  tab.store(:local, "afternoon", json.encode(next), is_heard: false)
+  store_game(tab, next, is_heard: false)
   tab.click("Play another afternoon")
   expect saved_game(tab) == next
 }
@@ -129,9 +130,7 @@ test "a tab only saves over the game that it shows, and otherwise catches up" {
   is_stale = each(false, true)
   (shown, newer) = (ready_for(way), after_deals(3, 2))
   tab = open_game(shown)
-  if is_stale {
-    tab.store(:local, "afternoon", json.encode(newer), is_heard: false)
-  }
+  if is_stale { store_game(tab, newer, is_heard: false) }
 
   save_by(tab, way)
   expect saved_game(tab) != shown
@@ -170,7 +169,7 @@ test "whatever game the page deals by itself is the saved one, and has new cards
   for _ in 0..each(0, 1, 2) {
     was = held(tab)
     predict(tab, 2)
-    tab.store(:local, "afternoon", none)
+    store_text(tab, none)
     expect held(tab) != was
   }
 
@@ -180,31 +179,29 @@ test "whatever game the page deals by itself is the saved one, and has new cards
 // A newer version of the page may have written it.
 test "a save that can't be read is left alone until the player moves" {
   tab = open_sample()
-  tab.store(:local, "afternoon", "not a game")
+  store_text(tab, "not a game")
   tab.reload()
   wait(1m)
-  expect tab.stored(:local, "afternoon") == "not a game"
+  expect saved_text(tab) == "not a game"
 }
 
 test "a save that can't be read is set aside by a move, or by starting over" {
   tab = open_sample()
-  tab.store(:local, "afternoon", "not a game")
+  store_text(tab, "not a game")
   save_by(tab, each(WayToSave.predict, WayToSave.start_over))
-  expect tab.stored(:local, "afternoon.unread") == "not a game"
+  expect set_aside(tab) == "not a game"
   expect_kept(tab)
 }
 
 test "every way to save sets a damaged text aside whole, and leaves a sound one" {
   set_time_limit(2m)
   way = WayToSave.all[each(0..WayToSave.all.size)]
-  var damaged = ready_for(way)
-  damaged.moves.push(:predict([]))
 
   // The space would be lost if the text were read and written again.
-  text = " {json.encode(damaged)}"
+  text = " {damaged_save(ready_for(way))}"
   tab = driver.open_save(text)
   save_by(tab, way)
-  expect tab.stored(:local, "afternoon.unread") == text and tab.is_visible("Dismiss")
+  expect set_aside(tab) == text and tab.is_visible("Dismiss")
   tab.reload()
   expect not tab.is_visible("Dismiss")
 }

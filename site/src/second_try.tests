@@ -1,10 +1,11 @@
-import json
 import test_tabs { BrowserTab, becomes_true, css, role, wait }
 import ./driver {
-  bribe, held, labels, open_game, play_rounds, playable, predict, press_round, saved_game, status,
-  table_rows, try_again,
+  bribe, held, labels, open_game, past_card, play_rounds, playable, predict, press_round,
+  schedule_cell, status, table_rows, try_again,
 }
+import ./rules/seats { all_seats, you }
 import ./samples { after_deals, bribed_sample, sample_at, second_deal }
+import ./saves { saved_game, saved_text, store_game }
 
 with test_tabs
 
@@ -21,29 +22,26 @@ fn hurry_through(tab: BrowserTab, rounds: Int) {
 fn headline(tab: BrowserTab) -> Text { tab.texts(css(".result h2")).join("") }
 
 fn past_rounds(tab: BrowserTab) -> List<Text> {
-  [1, 2, 3, 4, 5, 6, 7].flat_map(round => [2, 3, 4, 5].map(column => {
-    tab.name_of(css(".schedule tr:nth-of-type({round}) td:nth-of-type({column}) .past"))
-  }))
+  [1, 2, 3, 4, 5, 6, 7].flat_map(round => all_seats.map(seat => past_card(tab, round, seat)))
 }
 
 test "another lead gives another result, and the real deal stays as it was" {
   set_time_limit(2m)
   tab = open_game(after_deals(3, 1))
-  (text, scores) = (tab.stored(:local, "afternoon"), table_rows(tab, ".scores"))
+  (text, scores) = (saved_text(tab), table_rows(tab, ".scores"))
   try_again(tab, 1, round: 1)
   expect tab.is_focused(css("p", text: "Second try: this doesn't count"))
   expect table_rows(tab, ".schedule")[0] == "1 Emerald Sapphire Ruby Amber"
   tab.click("Green 2, green ink")
   play_rounds(tab, 4)
-  expect [1, 2, 3, 4, 5].filter(round => {
-    tab.count(css(".schedule tr:nth-of-type({round}) td:nth-of-type(2) .won")) == 1
-  }) == [1, 3]
+  expect [1, 2, 3, 4, 5].filter(round => tab.count(css("{schedule_cell(round, you)} .won")) == 1)
+    == [1, 3]
 
   expect tab.texts(css(".result li")) == ["You +15", "Odile +5", "Barnaby −2", "Wren −4"]
   expect headline(tab) == "Second try: +15. At the table: −4."
   wait(1m)
   expect tab.texts(css(".result button")) == ["Look back"]
-  expect tab.stored(:local, "afternoon") == text and table_rows(tab, ".scores") == scores
+  expect saved_text(tab) == text and table_rows(tab, ".scores") == scores
 
   tab.click("Look back")
   tab.click("Next")
@@ -53,7 +51,7 @@ test "another lead gives another result, and the real deal stays as it was" {
   predict(tab, 0)
   hurry_through(tab, 5)
   expect headline(tab) == "Second try: +5. At the table: −4."
-  expect tab.stored(:local, "afternoon") == text
+  expect saved_text(tab) == text
 }
 
 test "an earlier bribe stays and is paid for, and one at that step is undone" {
@@ -86,7 +84,7 @@ test "repeating the player's moves repeats the rivals', in a deal that isn't the
   set_time_limit(2m)
   tab = open_game(after_deals(3, 3))
   at_table = past_rounds(tab)
-  tab.store(:local, "afternoon", json.encode(after_deals(3, 4)))
+  store_game(tab, after_deals(3, 4))
   try_again(tab, 3)
   predict(tab, 2)
   hurry_through(tab, 7)
@@ -98,7 +96,7 @@ test "repeating the player's moves repeats the rivals', in a deal that isn't the
 test "the earlier of two equal cards wins, in a look and in a try of that round" {
   set_time_limit(2m)
   tab = open_game(after_deals(3, 3))
-  text = tab.stored(:local, "afternoon")
+  text = saved_text(tab)
   press_round(tab, 6)
   expect tab.texts(css(".step p")) == ["Wren led. Wren wins with the earlier blue 6."]
   expect tab.name_of(css(".look .seat-3 .chosen svg")) == "Blue 6, green ink"
@@ -109,7 +107,7 @@ test "the earlier of two equal cards wins, in a look and in a try of that round"
   expect becomes_true(5s, () => tab.count(css(".played li")) == 4)
   expect status(tab) == "Wren wins with the earlier blue 6."
   expect tab.name_of(css(".played .best.seat-3 svg")) == "Blue 6, green ink"
-  expect tab.stored(:local, "afternoon") == text
+  expect saved_text(tab) == text
 }
 
 test "a try of the last deal names no winner of the afternoon" {

@@ -1,6 +1,10 @@
 import test_tabs { BrowserTab, css, role }
-import ../driver { labels, look_back, open_game, play_rounds, press_round, table_rows, try_again }
+import ../driver {
+  labels, look_back, open_game, past_card, play_rounds, press_round, table_rows, try_again,
+}
+import ../rules/seats { you }
 import ../samples { after_deals, bribed_sample, sample_at, second_deal }
+import ../saves { saved_text }
 
 with test_tabs
 
@@ -128,7 +132,7 @@ test "the panel that ends a deal or an afternoon looks back at the last deal" {
 
 test "pressing a round opens the usual look at it, and leaves the save as it was" {
   tab = open_game(after_deals(3, 1))
-  text = tab.stored(:local, "afternoon")
+  text = saved_text(tab)
   press_round(tab, 4)
   expect tab.texts(css(".step > *")) == ["Round 4 of 5", "Barnaby led. Wren wins with the gold 5."]
   expect lights(tab)[0] == "Sapphire"
@@ -143,7 +147,7 @@ test "pressing a round opens the usual look at it, and leaves the save as it was
   tab.click("Previous")
   expect tab.is_visible("Round 3 of 5")
   tab.click("Back to the afternoon")
-  expect tab.is_visible("Next deal") and tab.stored(:local, "afternoon") == text
+  expect tab.is_visible("Next deal") and saved_text(tab) == text
   tab.click("Look back")
   expect tab.is_visible("Before predictions")
 }
@@ -192,17 +196,16 @@ test "the keyboard alone opens a round of the deal that's being looked at, and i
 test "pressing a round of a try ends the try, and shows that round as it went at the table" {
   set_time_limit(2m)
   tab = open_game(after_deals(3, 4))
-  text = tab.stored(:local, "afternoon")
+  text = saved_text(tab)
   try_again(tab, 1, round: 1)
   expect tab.count(css(".schedule button")) == 0
   tab.click("Green 2, green ink")
   play_rounds(tab, 4)
   expect tab.is_visible("Second try: +15. At the table: −4.")
-  expect tab.name_of(css(".schedule tr:nth-of-type(1) td:nth-of-type(2) .past"))
-    == "Green 2, green ink, led, won"
+  expect past_card(tab, 1, you) == "Green 2, green ink, led, won"
   press_round(tab, 1)
   expect not tab.screen().contains("Second try") and tab.is_visible("Round 1 of 5")
   expect marks(tab).has("You: Gold 2, red ink: Led")
     and marks(tab).has("Wren: Gold 5, gold ink: Won")
-  expect tab.stored(:local, "afternoon") == text
+  expect saved_text(tab) == text
 }

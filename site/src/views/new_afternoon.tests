@@ -1,8 +1,8 @@
-import json
 import test_tabs { css }
-import ../driver { open_game, play_rounds, predict, saved_game }
+import ../driver { open_game, play_rounds, predict }
 import ../journal { Journal }
 import ../samples { after_deals }
+import ../saves { saved_game, store_game }
 
 with test_tabs
 
@@ -34,7 +34,7 @@ test "a choice that's canceled is forgotten" {
 
 test "a stale tab warns of the afternoon that it missed, and can then start over" {
   tab = open_game(Journal { seed: 3 })
-  tab.store(:local, "afternoon", json.encode(after_deals(3, 1)), is_heard: false)
+  store_game(tab, after_deals(3, 1), is_heard: false)
   tab.click("New afternoon")
   tab.click("Deal the cards")
   expect tab.is_visible("This ends the afternoon that you’re playing.")

@@ -1,9 +1,8 @@
 import test_tabs { css }
-import ../driver {
-  held, open_game, open_sample, play_rounds, predict, saved_game, status, table_rows,
-}
+import ../driver { held, open_game, open_sample, play_rounds, predict, status, table_rows }
 import ../rivals/strategy { Skill }
 import ../samples { after_deals }
+import ../saves { saved_game }
 
 with test_tabs
 

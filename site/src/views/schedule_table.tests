@@ -1,10 +1,11 @@
-import json
 import test_tabs { BrowserTab, becomes_true, css, wait }
 import ../driver {
-  look_back, open_game, open_sample, play_rounds, playable, predict, press_round, saved_game,
-  table_rows,
+  look_back, open_game, open_sample, past_card, play_rounds, playable, predict, press_round,
+  schedule_cell, schedule_row, table_rows,
 }
+import ../rules/seats { all_seats }
 import ../samples { after_deals, sample_at, second_deal }
+import ../saves { saved_game, store_game }
 
 with test_tabs
 
@@ -24,10 +25,7 @@ test "a finished round shows each card under its owner's name" {
   tab = open_sample()
   predict(tab, 2)
   play_rounds(tab, 2)
-  shown = [2, 3, 4, 5].map(
-    at => tab.name_of(css(".schedule tr:nth-of-type(2) td:nth-of-type({at}) .past"))
-  )
-  expect shown
+  expect all_seats.map(seat => past_card(tab, 2, seat))
     == ["Gold 4, gold ink", "Green 1, gold ink", "Red 4, red ink, won", "Red 3, gold ink, led"]
   expect tab.texts(css(".schedule .now")) == ["3"]
 }
@@ -35,7 +33,7 @@ test "a finished round shows each card under its owner's name" {
 // Returns the seats whose cards have this mark, round by round.
 fn marked(tab: BrowserTab, mark: Str) -> List<Int> {
   [1, 2, 3, 4, 5].flat_map(round => [0, 1, 2, 3].filter(seat => {
-    tab.count(css(".schedule tr:nth-of-type({round}) td:nth-of-type({seat + 2}) {mark}")) == 1
+    tab.count(css("{schedule_cell(round, seat)} {mark}")) == 1
   }))
 }
 
@@ -43,7 +41,7 @@ test "each past round marks the card that led and the card that won, which may b
   tab = open_game(after_deals(3, 1))
   expect marked(tab, ".led") == [0, 3, 2, 2, 3]
   expect marked(tab, ".won") == [3, 2, 2, 3, 3]
-  expect [3, 5].map(round => tab.name_of(css(".schedule tr:nth-of-type({round}) .led.won")))
+  expect [3, 5].map(round => tab.name_of(css("{schedule_row(round)} .led.won")))
     == ["Blue 5, blue ink, led, won", "Gold 2, gold ink, led, won"]
 }
 
@@ -55,7 +53,7 @@ test "no round can be pressed until its deal is scored, since the rivals still h
   (game, finished) = each((sample_at(:gathering(5)), 4), (sample_at(:odiles_turn(3), deal: 2), 2))
   tab = open_game(game)
   expect tab.count(css(".schedule .won")) == finished and pressable(tab) == []
-  tab.store(:local, "afternoon", json.encode(after_deals(3, 2)))
+  store_game(tab, after_deals(3, 2))
   expect pressable(tab) == [1, 2, 3, 4, 5, 6]
   tab.click("Next deal")
   expect pressable(tab) == []
