@@ -7,8 +7,8 @@ import ./driver {
 import ./journal { Journal }
 import ./samples { Point, after_deals, played_on, rewound, sample_at }
 import ./saves {
-  damaged_save, has_only_the_save, never_allowed, not_saved, partly_lost, saved_game, saved_text,
-  set_aside, store_game, store_text, wholly_lost,
+  WayToSave, damaged_save, expect_kept, has_only_the_save, never_allowed, not_saved, partly_lost,
+  ready_for, save_by, saved_game, saved_text, set_aside, store_game, store_text, wholly_lost,
 }
 
 with test_tabs
@@ -48,13 +48,22 @@ test "a rival's move sets a damaged save aside, and the notice stays until it's 
   expect notices(tab) == [] and (saved_game(tab), held(tab), status(tab)) == was
 }
 
-test "the page says when a save can't be read" {
-  tab = open_save("not a game")
+// A newer version of the page may have written it.
+test "a save that can't be read gives a new game and a notice, and stays until the player moves" {
+  (is_reloaded, predicted) = each((false, 2), (true, 0))
+  tab = if is_reloaded { open_sample() } else { open_save("not a game") }
+  if is_reloaded {
+    store_text(tab, "not a game")
+    tab.reload()
+  }
+
   wait(1m)
   expect notices(tab) == [wholly_lost] and tab.is_visible("1:00 pm · Deal 1 of 4")
   expect saved_text(tab) == "not a game"
-  predict(tab, 2)
+  predict(tab, predicted)
   expect set_aside(tab) == "not a game" and notices(tab) == [wholly_lost]
+  play_rounds(tab, 1)
+  expect held(tab).size == 4
 }
 
 test "a save can't be read without its skill, its moves or its last move, and is set aside" {
@@ -175,12 +184,33 @@ test "a tab that missed the damage tells of it at the next move, and doesn't los
   expect notices(tab) == [partly_lost] and saved_text(tab) == text
 }
 
-test "a tab whose save becomes unreadable loses nothing, and saves its game again" {
-  tab = open_game(sample_at(:your_turn(1)))
+test "a tab whose save becomes unreadable loses nothing, and sets the text aside as it saves" {
+  set_time_limit(2m)
+  way = each(WayToSave.predict, WayToSave.play, WayToSave.start_over)
+  tab = open_game(ready_for(way))
   store_text(tab, "not a game", is_heard: each(true, false))
-  tab.click("Gold 2, red ink")
-  expect saved_game(tab) == sample_at(:odiles_turn(1)) and set_aside(tab) == "not a game"
-  expect notices(tab) == []
+  save_by(tab, way)
+  expect set_aside(tab) == "not a game" and notices(tab) == []
+  match way {
+    :predict => expect saved_game(tab) == sample_at(:your_turn(1))
+    :play => expect saved_game(tab) == sample_at(:odiles_turn(1))
+    else => expect saved_game(tab).moves == []
+  }
+
+  expect_kept(tab)
+}
+
+test "every way to save sets a damaged text aside whole, and leaves a sound one" {
+  set_time_limit(2m)
+  way = WayToSave.all[each(0..WayToSave.all.size)]
+
+  // The space would be lost if the text were read and written again.
+  text = " {damaged_save(ready_for(way))}"
+  tab = open_save(text)
+  save_by(tab, way)
+  expect set_aside(tab) == text and tab.is_visible("Dismiss")
+  tab.reload()
+  expect not tab.is_visible("Dismiss")
 }
 
 test "a save that's cut short anywhere has a notice, and is set aside" {

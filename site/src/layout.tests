@@ -1,4 +1,4 @@
-import test_tabs { BoundingBox, BrowserTab, becomes_true, css }
+import test_tabs { BoundingBox, BrowserTab, becomes_true, css, wait }
 import ./driver {
   held, labels, look_back, open_game, open_sample, play_rounds, playable, press_round, schedule_row,
   status, try_again, wait_for_turn,
@@ -22,6 +22,19 @@ test "on a small phone, the final standings and the table of inks are whole" {
   tab = open_game(after_deals(3, 4))
   tab.resize(320, 568)
   expect not tab.overflows_horizontally(css(".panel, .glass-table td"))
+}
+
+test "the largest hand fits a phone, and on a laptop so does the table of inks beside it" {
+  tab = open_game(after_deals(3, 3))
+  tab.click("Next deal")
+  tab.resize(360, 740)
+  expect not tab.overflows_horizontally(css("html"))
+  tab.resize(1280, 680)
+  wait(1s)
+  for part in [".hand", ".glass-table", ".schedule"] {
+    box = tab.bounding_box(css(part))
+    expect box.y + box.height <= 680.5
+  }
 }
 
 test "with eight cards on a phone, each has its ink in readable type, and its own marks" {

@@ -1,10 +1,9 @@
-import test_tabs { BrowserTab, open_blank_tab, open_tab, wait }
-import ./driver {
-  bribe, held, open_game, open_sample, play_rounds, predict, status, table_rows, wait_for_turn,
-}
-import ./samples { after_deals, sample_at }
+import test_tabs { open_blank_tab, open_tab, wait }
+import ./driver { held, open_game, open_sample, play_rounds, predict, status, wait_for_turn }
+import ./samples { after_deals }
 import ./saves {
-  damaged_save, not_saved, saved_game, saved_text, set_aside, store_game, store_text,
+  WayToSave, expect_kept, game_on, not_saved, ready_for, save_by, saved_game, store_game,
+  store_text,
 }
 
 with test_tabs
@@ -72,15 +71,6 @@ test "a first visitor can play when nothing can be saved" {
   expect held(tab).size == 3
 }
 
-test "a save that can't be read gives a new game" {
-  tab = open_blank_tab()
-  store_text(tab, "not a game")
-  tab.visit("/")
-  predict(tab, 0)
-  play_rounds(tab, 1)
-  expect held(tab).size == 4
-}
-
 test "a tab that missed a new game doesn't predict for a hand that it hasn't shown" {
   tab = open_sample()
   store_game(tab, Journal { seed: 2 }, is_heard: false)
@@ -95,34 +85,6 @@ test "a tab that still shows a finished afternoon doesn't erase the next one" {
   store_game(tab, next, is_heard: false)
   tab.click("Play another afternoon")
   expect saved_game(tab) == next
-}
-
-type WayToSave = predict | bribe | play | rival | next_deal | play_another | start_over
-
-// Returns a game in which the page can save that way.
-fn ready_for(way: WayToSave) -> Journal {
-  match way {
-    :predict | :bribe | :start_over => sample_at(:dealt)
-    :play => sample_at(:your_turn(1))
-    :rival => sample_at(:odiles_turn(1))
-    :next_deal => after_deals(3, 1)
-    :play_another => after_deals(3, 4)
-  }
-}
-
-fn save_by(tab: BrowserTab, way: WayToSave) {
-  match way {
-    :predict => predict(tab, 2)
-    :bribe => bribe(tab, "red")
-    :play => tab.click("Gold 2, red ink")
-    :rival => wait(1s)
-    :next_deal => tab.click("Next deal")
-    :play_another => tab.click("Play another afternoon")
-    :start_over => {
-      tab.click("New afternoon")
-      tab.click("Deal the cards")
-    }
-  }
 }
 
 test "a tab only saves over the game that it shows, and otherwise catches up" {
@@ -145,18 +107,6 @@ test "a first visitor's hand is still there after a reload" {
   expect held(tab) == dealt
 }
 
-// The game that this tab shows is also in another tab, and in this one after a reload.
-fn expect_kept(tab: BrowserTab) {
-  shown = game_on(tab)
-  expect game_on(open_tab("/")) == shown
-  tab.reload()
-  expect game_on(tab) == shown
-}
-
-fn game_on(tab: BrowserTab) -> List<Text> {
-  held(tab) + table_rows(tab, ".schedule") + table_rows(tab, ".scores") + [status(tab)]
-}
-
 test "whatever game a move leads to is the saved one" {
   way = WayToSave.all[each(0..WayToSave.all.size)]
   tab = open_game(ready_for(way))
@@ -174,34 +124,4 @@ test "whatever game the page deals by itself is the saved one, and has new cards
   }
 
   expect_kept(tab)
-}
-
-// A newer version of the page may have written it.
-test "a save that can't be read is left alone until the player moves" {
-  tab = open_sample()
-  store_text(tab, "not a game")
-  tab.reload()
-  wait(1m)
-  expect saved_text(tab) == "not a game"
-}
-
-test "a save that can't be read is set aside by a move, or by starting over" {
-  tab = open_sample()
-  store_text(tab, "not a game")
-  save_by(tab, each(WayToSave.predict, WayToSave.start_over))
-  expect set_aside(tab) == "not a game"
-  expect_kept(tab)
-}
-
-test "every way to save sets a damaged text aside whole, and leaves a sound one" {
-  set_time_limit(2m)
-  way = WayToSave.all[each(0..WayToSave.all.size)]
-
-  // The space would be lost if the text were read and written again.
-  text = " {damaged_save(ready_for(way))}"
-  tab = driver.open_save(text)
-  save_by(tab, way)
-  expect set_aside(tab) == text and tab.is_visible("Dismiss")
-  tab.reload()
-  expect not tab.is_visible("Dismiss")
 }

@@ -1,9 +1,10 @@
 // What the page tests put in storage, and read back from it.
 import json
-import test_tabs { BrowserTab }
+import test_tabs { BrowserTab, open_tab, wait }
+import ./driver { bribe, held, predict, status, table_rows }
 import ./journal { Journal }
 import ./rules/afternoon { Move }
-import ./samples { with_moves }
+import ./samples { after_deals, sample_at, with_moves }
 
 const save_key = "afternoon"
 
@@ -46,4 +47,44 @@ pub fn damaged_save(
   var afternoon = game.replay()
   expect not afternoon.apply(dropped[0])
   json.encode(with_moves(game, dropped))
+}
+
+pub type WayToSave = predict | bribe | play | rival | next_deal | play_another | start_over
+
+// Returns a game in which the page can save that way.
+pub fn ready_for(way: WayToSave) -> Journal {
+  match way {
+    :predict | :bribe | :start_over => sample_at(:dealt)
+    :play => sample_at(:your_turn(1))
+    :rival => sample_at(:odiles_turn(1))
+    :next_deal => after_deals(3, 1)
+    :play_another => after_deals(3, 4)
+  }
+}
+
+pub fn save_by(tab: BrowserTab, way: WayToSave) {
+  match way {
+    :predict => predict(tab, 2)
+    :bribe => bribe(tab, "red")
+    :play => tab.click("Gold 2, red ink")
+    :rival => wait(1s)
+    :next_deal => tab.click("Next deal")
+    :play_another => tab.click("Play another afternoon")
+    :start_over => {
+      tab.click("New afternoon")
+      tab.click("Deal the cards")
+    }
+  }
+}
+
+// The game that this tab shows is also in another tab, and in this one after a reload.
+pub fn expect_kept(tab: BrowserTab) {
+  shown = game_on(tab)
+  expect game_on(open_tab("/")) == shown
+  tab.reload()
+  expect game_on(tab) == shown
+}
+
+pub fn game_on(tab: BrowserTab) -> List<Text> {
+  held(tab) + table_rows(tab, ".schedule") + table_rows(tab, ".scores") + [status(tab)]
 }

@@ -1,4 +1,4 @@
-import test_tabs { css, wait }
+import test_tabs { wait }
 import ../driver { held, labels, open_sample, play_rounds, playable, predict, status }
 
 with test_tabs
@@ -49,12 +49,4 @@ test "a card that doesn't follow stays in the hand, and the page says why" {
   tab.press_in("Gold 5, green ink", "enter")
   expect tab.is_visible("That card is gold in this light, and you must follow blue.")
   expect held(tab).size == 3
-}
-
-test "a prediction has to be chosen, and says what it's worth" {
-  tab = open_sample()
-  expect tab.texts(css(".numbers button")) == ["0", "1", "2", "3", "4", "5"]
-  expect tab.is_disabled("Predict")
-  tab.click("3")
-  expect tab.is_visible("Gain 20 if you’re right, or lose 2 for each win you’re off.")
 }

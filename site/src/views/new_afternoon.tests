@@ -1,5 +1,5 @@
-import test_tabs { css }
-import ../driver { open_game, play_rounds, predict }
+import test_tabs { css, wait }
+import ../driver { held, open_game, open_sample, play_rounds, predict }
 import ../journal { Journal }
 import ../samples { after_deals }
 import ../saves { saved_game, store_game }
@@ -40,4 +40,38 @@ test "a stale tab warns of the afternoon that it missed, and can then start over
   expect tab.is_visible("This ends the afternoon that you’re playing.")
   tab.click("Deal the cards")
   expect saved_game(tab).moves == [] and not tab.is_visible("Deal the cards")
+}
+
+test "starting over warns of a game in progress, and can be canceled" {
+  tab = open_sample()
+  tab.click("New afternoon")
+  expect not tab.is_visible("This ends the afternoon that you’re playing.")
+  tab.click("Cancel")
+  predict(tab, 2)
+  tab.click("New afternoon")
+  expect tab.is_visible("This ends the afternoon that you’re playing.")
+  tab.press("escape")
+  expect tab.is_visible("Your lead. Play any card.")
+}
+
+test "starting over on a rival's turn leaves nothing of the old game, and keeps the new skill" {
+  tab = open_sample()
+  predict(tab, 2)
+  tab.click("Gold 2, red ink")
+  tab.click("New afternoon")
+  tab.click("Sharp")
+  tab.click("Deal the cards")
+  wait(1m)
+  expect held(tab).size == 5 and tab.count(css(".played li")) == 0
+  tab.reload()
+  tab.click("New afternoon")
+  expect tab.attribute("Sharp", "aria-pressed") == "true"
+}
+
+test "a number that was chosen for one hand isn't kept for the next" {
+  tab = open_sample()
+  tab.click("4")
+  tab.click("New afternoon")
+  tab.click("Deal the cards")
+  expect tab.is_disabled("Predict")
 }

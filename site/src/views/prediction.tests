@@ -1,10 +1,18 @@
 import test_tabs { css }
-import ../driver { open_game }
+import ../driver { open_game, open_sample }
 import ../journal { Journal }
 import ../rules/seats { you }
 import ../samples { after_deals, played_on }
 
 with test_tabs
+
+test "a prediction has to be chosen, and says what it's worth" {
+  tab = open_sample()
+  expect tab.texts(css(".numbers button")) == ["0", "1", "2", "3", "4", "5"]
+  expect tab.is_disabled("Predict")
+  tab.click("3")
+  expect tab.is_visible("Gain 20 if you’re right, or lose 2 for each win you’re off.")
+}
 
 test "after a bribe, a true prediction is said to gain 3 points less" {
   tab = open_game(Journal { seed: 3, moves: [:bribe(:ruby)] })
