@@ -1,4 +1,5 @@
 import test_tabs { BrowserTab, css, open_tab, role, wait }
+import ./boxes
 import ./driver { bribe, held, labels, open_game, open_save, playable, wait_for_turn }
 import ./samples { eight_cards, sample_at }
 import ./saves { damaged_save, not_saved, partly_lost, store_text }
