@@ -1,4 +1,4 @@
-header { grid-column: 1 / -1; display: flex; flex-wrap: wrap; align-items: center; gap: 0 1rem; min-height: 3.2rem }
+header { grid-column: 1 / -1; display: flex; flex-wrap: wrap; align-items: center; gap: 0 1rem; min-height: var(--masthead-height) }
 h1 { display: flex; align-items: center; gap: 0.5rem; margin: 0; font-size: 1.45rem; font-weight: 400; font-style: italic; letter-spacing: 0 }
 h1 img { width: 1.7rem }
 .clock { margin: 0; color: var(--brass) }
