@@ -39,6 +39,11 @@ dialog { border-color: var(--rule); background: var(--wall); color: var(--paper)
   *, *::before, *::after { animation: none !important; transition: none !important }
 }
 
+/* A pill is a small brass button, or a label that looks like one. */
+.pill { padding: 0.2rem 0.7rem; border: 1px solid var(--brass); border-radius: 0.9rem; background: var(--lead); color: var(--brass); font-size: 0.9rem; line-height: 1.3 }
+button.pill { display: flex; align-items: center; gap: 0.3rem }
+button.pill:hover, .pill.filled { background: var(--brass); color: var(--lead) }
+
 /* A panel lies on the card table while no cards do. */
 .panel {
   display: grid;

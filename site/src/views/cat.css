@@ -1,6 +1,6 @@
 .on-floor { position: absolute; right: 1.5%; bottom: 2%; display: grid; justify-items: center; gap: 0.15rem; width: auto; padding: 0; background: none; opacity: 1; transition: scale 0.2s, filter 0.3s }
 .on-floor :global(svg) { width: clamp(3.2rem, min(21cqh, 14cqw), 9rem); height: auto }
-.on-floor span { padding: 0.1rem 0.6rem; border: 1px solid var(--brass); border-radius: 1rem; background: var(--lead); color: var(--brass); font-size: 0.9rem; line-height: 1.3 }
+.on-floor span { padding: 0.1rem 0.6rem; border-radius: 1rem }
 .on-floor:enabled:hover { scale: 1.06 }
 .on-floor:disabled { filter: brightness(0.6) }
 .going-up span { max-width: 25cqw; border-radius: 0.7rem; font-size: min(0.9rem, 4cqw); line-height: 1.15; text-align: center; text-wrap: balance }

@@ -24,7 +24,7 @@ view NappingCat(nap: Nap) {
   if game.board.round() < nap.from_round {
     <div class="on-floor going-up">
       <SittingCat/>
-      <span>"Going up to {nap.pane.label} next round"</span>
+      <span class="pill">"Going up to {nap.pane.label} next round"</span>
     </div>
   } else {
     <div class="napping over-{@seat}" role="img" aria-label="The cat is asleep on {nap.pane.name}">
@@ -43,7 +43,7 @@ view WaitingCat() {
     on.click={@offered_at = game.journal}
   >
     <SittingCat/>
-    <span>"Bribe the cat"</span>
+    <span class="pill">"Bribe the cat"</span>
   </button>
   if @offered_at == game.journal { <Offer on.close={@offered_at = none}/> }
 }

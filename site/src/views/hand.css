@@ -25,8 +25,7 @@
 .prompt:has(+ .refusal) { opacity: 0 }
 
 /* Hurry keeps one place whatever the prompt says, and nothing else is ever pressed there. */
-.hurry { grid-area: 1 / 1; justify-self: end; display: flex; align-items: center; gap: 0.3rem; width: auto; padding: 0.2rem 0.7rem; border: 1px solid var(--brass); border-radius: 0.9rem; background: var(--lead); color: var(--brass); font-size: 0.9rem; line-height: 1.3; cursor: pointer }
-.hurry:hover { background: var(--brass); color: var(--lead) }
+.hurry { grid-area: 1 / 1; justify-self: end; width: auto; cursor: pointer }
 .prompt:has(~ .hurry) { margin-inline: 5.6rem }
 
 ul {

@@ -56,7 +56,7 @@ pub view Hand() {
         <p class="refusal" role="alert" key={@refusal_count}>{refusal.text}</p>
       }
       if pauses.is_paused {
-        <button class="plain hurry" on.click={moves.hurry()}>
+        <button class="plain pill hurry" on.click={moves.hurry()}>
           <Icon name={icons.fast_forward}/>"Hurry"
         </button>
       }

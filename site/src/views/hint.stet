@@ -12,8 +12,8 @@ pub view Hint() {
   if game.deal.waits_for_you() {
     <div class="hint" role="status">
       match @advice {
-        some(given) => <p>{wording(given)}</p>
-        none => <button class="plain" on.click={@advice = game.journal.advice()}>
+        some(given) => <p class="pill filled">{wording(given)}</p>
+        none => <button class="plain pill" on.click={@advice = game.journal.advice()}>
           <Icon name={icons.lightbulb}/>"Hint"
         </button>
       }
