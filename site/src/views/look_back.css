@@ -26,7 +26,6 @@ p { margin: 0 }
 .portrait :global(svg) { display: block; width: 100% }
 .caption { display: grid; line-height: 1.2 }
 h3 { margin: 0; font-size: 1.1em; line-height: inherit }
-.tally { font-weight: 700 }
 .legend { color: var(--muted-foreground); font-size: 0.8rem; line-height: 1.1; text-align: center }
 
 @container look (max-width: 48rem) {
@@ -40,7 +39,7 @@ h3 { margin: 0; font-size: 1.1em; line-height: inherit }
 @container look (max-width: 30rem) {
   .held-by { --card-width: clamp(2.6rem, (100dvh - 28rem) / 5.6, 5rem); display: block; padding: 0 0.3rem 1rem; font-size: 0.85rem }
   .caption { display: flex; align-items: baseline; gap: 0.5rem; margin-bottom: 1px }
-  .tally { margin-left: auto }
+  .caption :global(.tally) { margin-left: auto }
 }
 
 @media (forced-colors: active) {

@@ -10,6 +10,7 @@ import ./detour_bar { DetourBar }
 import ./emblem { LightName, tint_of }
 import ./open_hand { OpenHand }
 import ./portrait { Portrait }
+import ./tally { Tally }
 
 // Each command's id is the number of steps that it takes.
 const step_keys: List<shortcuts.Command<Int>> = [
@@ -67,12 +68,7 @@ view SeatAtStep(past: PastDeal, step: Step, seat: Seat) {
     <div class="caption">
       <h3>{words.name_of(seat)}</h3>
       <LightName light={@holding.light}/>
-      if game.deal.predictions.get(seat) is some(predicted) {
-        won = @tricks.count(trick => trick.winner == seat)
-        <p class="tally" class.gain={won == predicted} class.loss={won > predicted}>
-          {words.tally(won, predicted)}
-        </p>
-      }
+      <Tally seat={seat} won={@tricks.count(trick => trick.winner == seat)}/>
     </div>
     <OpenHand
       holding={@holding}

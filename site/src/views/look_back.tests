@@ -86,6 +86,8 @@ test "each step is announced, and the steps stop at both ends" {
     == ["Round 5 of 5", "Wren led. Wren wins with the gold 2."]
   expect tab.is_disabled("Next") and tab.is_focused("Next")
   expect tab.texts(css(".tally")) == ["Won 0 of 2", "Won 0 of 0", "Won 2 of 2", "Won 3, 1 over"]
+  expect tab.texts(css(".tally.gain")) == ["Won 0 of 0", "Won 2 of 2"]
+  expect tab.texts(css(".tally.loss")) == ["Won 3, 1 over"]
   tab.click("Previous")
   expect tab.is_visible("Round 4 of 5")
 }

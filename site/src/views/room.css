@@ -26,7 +26,7 @@
 
 .plaque { display: grid; justify-items: center; padding: 0.25rem 0.55rem; border: 1px solid #ffffff1c; border-radius: 0.6rem; background: #15101bdd; font-size: 0.85rem; line-height: 1.2 }
 h2 { margin: 0; font-size: 1.05rem; line-height: 1.15 }
-.tally { margin: 0; font-size: 0.95rem; font-weight: 700; animation: count 0.6s }
+.plaque :global(.tally) { font-size: 0.95rem; animation: count 0.6s }
 
 .center { position: absolute; left: 50%; top: 50%; translate: -50% -50%; width: max-content; max-width: 96% }
 
@@ -54,12 +54,12 @@ li {
   .player:is(.seat-1, .seat-3):has(~ .center:not(:empty)) .plaque { display: none }
   li { width: min(19cqh, 15cqw); left: calc(50% + var(--x) * 16.5%) }
   .plaque { padding-inline: 0.35rem }
-  .tally { font-size: 0.85rem }
+  .plaque :global(.tally) { font-size: 0.85rem }
 }
 
 /* A tally that has gone over is longer, and would push a side player's plaque out of the room. */
 @container (max-width: 32rem) {
-  .tally.loss { font-size: 0.75rem; letter-spacing: -0.01em }
+  .plaque :global(.tally.loss) { font-size: 0.75rem; letter-spacing: -0.01em }
 }
 
 @keyframes count { 40% { scale: 1.25 } }

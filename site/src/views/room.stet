@@ -13,6 +13,7 @@ import ./prediction { Prediction }
 import ./remark { Remark }
 import ./results { DealResult, FinalResult, TryResult }
 import ./sunlight { Sunbeams, Sunlight }
+import ./tally { Tally }
 
 pub view Room(...section) {
   <section class="room" aria-label="The card table" tabindex="-1" ...>
@@ -40,6 +41,7 @@ pub view Room(...section) {
 
 view Player(seat: Seat) {
   live light = game.board.light_on(seat)
+  live won = game.board.wins(seat)
 
   <div
     class="player seat-{seat} tint-{tint_of(@light)}"
@@ -50,12 +52,8 @@ view Player(seat: Seat) {
     <div class="plaque">
       <h2>{words.name_of(seat)}</h2>
       <LightName light={@light}/>
-      if game.deal.predictions.get(seat) is some(predicted) {
-        won = game.board.wins(seat)
-        <p class="tally" class.gain={won == predicted} class.loss={won > predicted} key={won}>
-          {words.tally(won, predicted)}
-        </p>
-      }
+      // The key has the tally jump with each win.
+      <Tally key={@won} seat={seat} won={@won}/>
     </div>
   </div>
 }

@@ -1,0 +1,1 @@
+.tally { margin: 0; font-weight: 700 }
