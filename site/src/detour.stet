@@ -1,6 +1,6 @@
 // A look back at a scored deal, or a second try of it. The real afternoon waits meanwhile.
 import ./game
-import ./past_deal { PastDeal, Step, is_beginning }
+import ./past_deal { PastDeal, Step, is_beginning, step_of }
 import ./real
 import ./second_try { SecondTry }
 
@@ -36,20 +36,21 @@ pub fn look_back(number: Size) {
   open_look(past, 0)
 }
 
-// Rounds count from 1. A look turns over the rivals' cards, so even a finished round has to wait
-// until its deal has been scored at the table.
-pub fn can_open_round(round: Step) -> Bool {
-  last = if @is_looking { game.board.rounds } else { game.board.round() }
-  game.afternoon.deal_number() < real.results.size and 1 <= round <= last
+// `round` counts from 0, as on a Board. A look turns over the rivals' cards, so even a finished
+// round has to wait until its deal has been scored at the table.
+pub fn can_open_round(round: Size) -> Bool {
+  is_scored = game.afternoon.deal_number() < real.results.size
+  is_finished = round < game.board.round()
+  is_scored and (is_finished or (@is_looking and round < game.board.rounds))
 }
 
-pub fn open_round(round: Step) {
+pub fn open_round(round: Size) {
   if not can_open_round(round) { return }
 
   // The deal is found before catching up, since another tab may have put a new one in its place.
   past = PastDeal.find(real.journal, game.afternoon.deal_number()) else return
   real.catch_up()
-  if is_real(past) { open_look(past, round) }
+  if is_real(past) { open_look(past, step_of(round)) }
 }
 
 fn open_look(past: PastDeal, step: Step) {

@@ -9,8 +9,11 @@ import ./rules/glass { Light, Pane }
 import ./rules/scoring { Outcome }
 import ./rules/seats { Seat }
 
-// Step 0 is before the predictions, and any other is the round with that number.
+// Step 0 is before the predictions, and any other is the round that the page gives that number.
 pub type Step = Size
+
+// A Board counts its rounds from 0, so each is one less than its step.
+pub fn step_of(round: Size) -> Step { round + 1 }
 
 // The journal stops where the deal does, so it holds nothing of a later one. Deals count from 0.
 pub type PastDeal { pub readonly journal: Journal, pub readonly number: Size }
@@ -53,7 +56,7 @@ pub fn PastDeal.outcome(self, seat: Seat) -> Outcome { @journal.replay().results
 fn is_at(then: Afternoon, number: Size, step: Step) -> Bool {
   deal = then.deal
   then.deal_number() == number
-    and step == (if deal.predictions.is_empty() { 0 } else { deal.board.round() + 1 })
+    and step == (if deal.predictions.is_empty() { 0 } else { step_of(deal.board.round()) })
 }
 
 // The afternoon stood at that step of this deal, just before the move with that position.

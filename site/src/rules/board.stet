@@ -27,6 +27,7 @@ pub fn Board.new(rounds: HandSize, leader: Seat, ruby_starts_over: Seat) -> Boar
   Board { rounds, leader, schedule: Schedule { ruby_starts_over } }
 }
 
+// Rounds count from 0, so this is also how many have been finished. The page shows them from 1.
 pub fn Board.round(self) -> Size { @tricks.size }
 
 pub fn Board.is_over(self) -> Bool { @round() == @rounds }

@@ -41,14 +41,12 @@ view RoundHeading(row: NumberedRow) {
   claim never uses real.write
   claim never uses Storage.set
 
-  round = row.number + 1
-
   <span class.now={row.number == game.board.round()}>
-    if detour.can_open_round(round) {
+    if detour.can_open_round(row.number) {
       <button
         class="plain row-link"
-        aria-label="Look back at round {round}"
-        on.click={detour.open_round(round)}
+        aria-label="Look back at round {row.heading}"
+        on.click={detour.open_round(row.number)}
       >
         {row.heading}<Icon name={icons.eye}/>
       </button>
