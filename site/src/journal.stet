@@ -12,8 +12,15 @@ import ./rules/rulebook
 pub data Journal is Json { seed: u32, skill: Skill = :attentive, moves: List<Move> = [] }
 
 // The page always writes these, so a save without one is damaged. A Journal's defaults would hide
-// that.
+// that, and Stet won't let a saved type drop its defaults.
 data RequiredParts is Json { seed: u32, skill: Skill, moves: List<Move> }
+
+// A field that's added to Journal fails this until it's added above. Older saves won't have it, so
+// it needs a default there too.
+test "RequiredParts has every field of a Journal" (journal: Journal) {
+  text = json.encode(journal)
+  expect json.encode(json.decode<RequiredParts>(text)) == text
+}
 
 pub fn read_save(text: Str) -> Journal? {
   if json.try_decode<RequiredParts>(text) is none { return none }
