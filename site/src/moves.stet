@@ -54,6 +54,7 @@ type Draft = real(Journal) | second_try(SecondTry)
 
 // Returns false if no move was made.
 fn Draft.carry_out(edit self, request: Request) -> Bool {
+  // The claim in app.stet about what's saved rests on this.
   claim if result and self is :real(next) {
     any Journal.record(journal, _) returned true { journal == next }
   }

@@ -10,7 +10,6 @@ import ../rules/trick { Play }
 pub data Knowledge { seat: Seat, hand: List<Card>, board: Board, predictions: List<Size> }
 
 pub fn Knowledge.new(deal: Deal, seat: Seat) -> Knowledge {
-  claim result.board.schedule == deal.board.schedule
   claim result.board == deal.board and result.predictions == deal.predictions
   claim result.seat == seat and result.hand == deal.hands[seat]
 

@@ -3,8 +3,7 @@ import fields
 import extra/data_table
 import ../game
 import ../rules/glass { Color, Light, Pane, tint }
-import ../rules/seats { all_seats, you }
-import ../words
+import ../rules/seats { you }
 import ./emblem { Emblem, LightName }
 
 data GlassRow { name: Text, pane: Pane? }

@@ -13,5 +13,5 @@ pub fn columns_for_seats(first_label: Str) -> List<Column> {
     + all_seats.map(seat => data_table.column("{seat}", words.name_of(seat), has_data: false))
 }
 
-// Returns none for the column of headings.
+// Returns none for a column that isn't a seat's: that of the headings, or the scores' actions.
 pub fn seat_in(field: Str) -> Seat? { Seat.of(try field.to_int()) }
