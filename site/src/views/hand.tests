@@ -1,5 +1,7 @@
 import test_tabs { wait }
-import ../driver { held, labels, open_sample, play_rounds, playable, predict, status }
+import ../driver { held, labels, open_game, open_sample, play_rounds, playable, predict, status }
+import ../samples { sample_at }
+import ../saves { saved_game }
 
 with test_tabs
 
@@ -49,4 +51,14 @@ test "a card that doesn't follow stays in the hand, and the page says why" {
   tab.press_in("Gold 5, green ink", "enter")
   expect tab.is_visible("That card is gold in this light, and you must follow blue.")
   expect held(tab).size == 3
+}
+
+test "a refused card changes nothing, and it's still the player's turn" {
+  game = sample_at(:your_turn(3))
+  tab = open_game(game)
+  tab.press_in("Gold 2, green ink", "enter")
+  wait(1m)
+  expect held(tab) == ["Gold 2, green ink", "Gold 5, green ink", "Blue 2, blue ink"]
+  expect status(tab) == "You must follow blue. Barnaby’s 5 is winning."
+  expect saved_game(tab) == game
 }

@@ -2,7 +2,7 @@ import test_tabs { css }
 import ../driver { open_game, open_sample }
 import ../journal { Journal }
 import ../rules/seats { you }
-import ../samples { after_deals, played_on }
+import ../samples { after_deals, played_on, sample_at }
 
 with test_tabs
 
@@ -18,6 +18,14 @@ test "after a bribe, a true prediction is said to gain 3 points less" {
   tab = open_game(Journal { seed: 3, moves: [:bribe(:ruby)] })
   tab.click("3")
   expect tab.has_text(css(".stakes"), "Gain 17 if you’re right")
+}
+
+test "a prediction can't be changed once it's made" {
+  var game = sample_at(:your_turn(3))
+  tab = open_game(game)
+  expect tab.texts(css(".seat-0 .tally")) == ["Won 0 of 2"]
+  expect tab.count(css(".numbers button")) == 0 and not tab.is_visible("Predict")
+  expect not game.record(:predict([0, 0, 2, 2]))
 }
 
 // The first number is the gain, the second is the loss for each miss, and any others are lost once.

@@ -1,5 +1,6 @@
 import test_tabs { BrowserTab, css, wait }
-import ../driver { labels, open_sample, play_rounds, predict }
+import ../driver { labels, open_game, open_sample, play_rounds, predict }
+import ../samples { sample_at }
 
 with test_tabs
 
@@ -25,6 +26,13 @@ test "the table shows each card in its owner's light, and marks the lead and the
   expect tab.name_of(css(".played li:has(.led) svg")) == "Gold 2, red ink"
   expect tab.name_of(css(".played .best.seat-3 svg")) == "Gold 5, gold ink"
   expect tab.name_of(css(".played .off-color svg")) == "Red 1, red ink"
+}
+
+test "play goes clockwise from the leader" {
+  first = open_game(sample_at(:gathering(1)))
+  expect first.texts(css(".played .sr-only")) == ["You", "Odile", "Barnaby", "Wren"]
+  third = open_game(sample_at(:gathering(3)))
+  expect third.texts(css(".played .sr-only")) == ["Barnaby", "Wren", "You", "Odile"]
 }
 
 // Returns the seat that's nearest to a patch of light, as the browser has laid them out.
